@@ -13,3 +13,7 @@ pub fn Edge.opposite(self) -> Edge {
 
 // One change of the detector's output.
 pub data Pulse { edge: Edge, at: Micros }
+
+// Two opposite pulses within this many microseconds are a spike, since the output ends up where it
+// was. Two in the same direction are one pulse that bounced.
+pub const max_spike = 200

@@ -1,0 +1,39 @@
+// Gives the search a pulse at each time, rising and falling by turns. Returns the time at which its
+// first guess expects a pulse.
+fn first_guess(times: [Int]) -> Int? {
+  var search = Search.new()
+  for n, at in times {
+    pulse = Pulse { edge: if n % 2 == 0 { :rising } else { :falling }, at }
+    if search.hear(pulse, 0) is some(estimate) { return estimate.expected_at() }
+  }
+
+  none
+}
+
+test "a guess takes three crossings, and a later pulse to show that the third was no spike" {
+  expect first_guess([0, 10_000, 20_000]) is none
+  expect first_guess([0, 10_000, 20_000, 30_000]) == 30_000
+}
+
+test "spikes that keep time with the mains are passed over" {
+  offset = each(300, 2000, 8000, 9500)
+  times = [0, 10_000, 20_000, 30_000].flat_map(at => [at, at + offset, at + offset + 200])
+  expect first_guess(times) == 30_000
+}
+
+test "spikes alone are no rhythm" {
+  expect first_guess(List.filled_by(40, n => n / 2 * 10_000 + n % 2 * 30)) is none
+}
+
+test "a pulse that bounces counts once" {
+  expect first_guess([0, 10_000, 20_000, 30_000].flat_map(at => [at, at + 10, at + 20])) == 30_020
+}
+
+test "a long glitch only delays the guess" {
+  expect first_guess([0, 4000, 5000, 10_000, 20_000, 30_000, 40_000]) == 40_000
+}
+
+test "a supply that's too fast or too slow gives no guess" {
+  period = each(1250, 3333, 5000, 7400, 11_600, 30_000)
+  expect first_guess(List.filled_by(100, n => n * period)) is none
+}
