@@ -1,0 +1,99 @@
+// Follows the mains from the detector's pulses, and decides whether it has the rhythm.
+import ./pll { DetectorDelay, Error, Estimate, Gear, HalfWave }
+import ./pulse { Micros, Pulse, max_time }
+import ./search { Search }
+import ./window { Arrival, Window }
+
+// A clear crossing earns 1, and any other costs `doubt`. The rhythm is locked when trust is first
+// full, and lost when it runs out. Random noise makes under half of the crossings look clear.
+const first_trust = 4
+const full_trust = 32
+const doubt = 2
+
+// The number of silent crossings in a row that the estimate may stand in for.
+const max_silence = 4
+
+type Trust = Int where 1 <= it <= full_trust
+type Silence = Int where 0 <= it <= max_silence
+
+// `settling` is following a guess that isn't trusted yet.
+pub type Rhythm = searching | settling | locked
+
+type Track { estimate: Estimate, window: Window, trust: Trust, silence: Silence, is_locked: Bool }
+
+pub type Tracker { delay: DetectorDelay, search: Search, track: Track? }
+
+pub fn Tracker.new(delay: DetectorDelay) -> Tracker {
+  claim result.rhythm() is :searching
+
+  Tracker { delay, search: Search.new(), track: none }
+}
+
+pub fn Tracker.rhythm(self) -> Rhythm {
+  track = @track else return :searching
+  if track.is_locked { :locked } else { :settling }
+}
+
+// When the next pulse should come. It's none while searching, as are the next two.
+pub fn Tracker.expected_at(self) -> Int? { (try @track).estimate.expected_at() }
+
+pub fn Tracker.window_closes_at(self) -> Int? { (try @track).estimate.window_closes_at() }
+
+// The half-wave that began at the last crossing whose window has closed.
+pub fn Tracker.half_wave(self) -> HalfWave? { (try @track).estimate.half_wave() }
+
+// Only notes the pulse. The estimate moves when the window closes, and all of its pulses are known.
+pub fn Tracker.hear(edit self, pulse: Pulse) {
+  claim if (old self).expected_at() is some(expected) and (pulse.at - expected).abs() > 400 {
+    identical(self, old self)
+  }
+
+  if @track is none {
+    estimate = @search.hear(pulse, @delay) else return
+    @search = Search.new()
+    @track = Track {
+      estimate,
+      window: Window.new(),
+      trust: first_trust,
+      silence: 0,
+      is_locked: false,
+    }
+  }
+
+  if edit @track is some(track)
+      and Error.of(pulse.at - track.estimate.expected_at()) is some(error) {
+    track.window.hear(Arrival { edge: pulse.edge, error })
+  }
+}
+
+// Moves on to the next crossing if the window for this one has closed, and says whether it had.
+pub fn Tracker.close_window(edit self, now: Micros) -> Bool {
+  claim result == ((old self).window_closes_at() is some(closes_at) and now >= closes_at)
+  claim result or identical(self, old self)
+
+  track = @track else return false
+  if now < track.estimate.window_closes_at() { return false }
+  @track = track.next()
+  true
+}
+
+// Returns none if the rhythm is lost.
+fn Track.next(self) -> Track? {
+  require @estimate.expected_at() <= max_time
+
+  verdict = @window.verdict(@estimate.edge)
+  silence = try Silence.of(if verdict is :silent { @silence + 1 } else { 0 })
+  earned = if verdict is :clear(_) { 1 } else { -doubt }
+  trust = try Trust.of(min(@trust + earned, full_trust))
+
+  // A guess shifts down halfway to its lock, so that it has steadied before the lamp shows it.
+  gear: Gear = if @is_locked or @trust > full_trust / 2 { :slow } else { :fast }
+  error: Error = if verdict is :clear(late_by) { late_by } else { 0 }
+  Track {
+    estimate: try @estimate.next(error, gear),
+    window: Window.new(),
+    trust,
+    silence,
+    is_locked: @is_locked or trust == full_trust,
+  }
+}
