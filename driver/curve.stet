@@ -1,4 +1,5 @@
 // Converts a brightness to the point in a half-wave at which the switch fires.
+import ./pll { HalfWave }
 
 // 0 is off, and 65535 is as bright as the dimmer goes.
 pub type Brightness = Int where 0 <= it <= full_brightness
@@ -14,8 +15,8 @@ const earliest_phase = 13107
 // 88%, which keeps the firing well clear of the next crossing.
 const latest_phase = 57672
 
-const segment_bits = 11
-const segment_size = 1 << segment_bits
+const phase_bits = 16
+const segment_size = 2048
 
 // The eye sees roughly the square root of a lamp's power, so these are even steps in that root. A
 // switch that fires at the fraction f of a half-wave passes 1 - f + sin(2 pi f) / (2 pi) of it.
@@ -33,8 +34,12 @@ pub fn phase_of(level: Brightness) -> Phase {
   phases[segment] - fall * (level % segment_size) / segment_size
 }
 
-pub proof fn brighter_has_no_later_phase(dim: Brightness, bright: Brightness) {
+pub fn firing_time(wave: HalfWave, phase: Phase) -> Int {
+  wave.start + (((wave.end - wave.start) * phase) >> phase_bits)
+}
+
+pub proof fn brighter_fires_no_later(wave: HalfWave, dim: Brightness, bright: Brightness) {
   require dim <= bright
 
-  claim phase_of(bright) <= phase_of(dim)
+  claim firing_time(wave, phase_of(bright)) <= firing_time(wave, phase_of(dim))
 }

@@ -1,0 +1,92 @@
+// A board whose clock the test sets by hand.
+shared type FakeBoard { time: Micros = 0, alarm: Int? = none, firings: List<Int> = [] }
+
+FakeBoard is Board {
+  fn now(self) -> Micros { @time }
+  fn set_alarm(edit self, at: Int) { @alarm = at }
+  fn fire(edit self) { @firings.push(@time) }
+}
+
+with Board = FakeBoard {}
+
+fn Dimmer.ring_at(edit self, time: Micros) {
+  Board.time = time
+  Board.alarm = none
+  @on_alarm()
+}
+
+fn Dimmer.run_until(edit self, time: Micros) {
+  while Board.alarm is some(at) and at <= time { @ring_at(max(at, Board.time)) }
+  Board.time = time
+}
+
+// Crossing n is at n * 10 ms. Rising pulses come 500 us late, and falling ones 100 us early.
+fn Dimmer.cross(edit self, n: Int) {
+  @run_until(n * 10_000 + if n % 2 == 1 { 500 } else { -100 })
+  @on_pulse(if n % 2 == 1 { :rising } else { :falling })
+  @run_until(n * 10_000 + 1000)
+}
+
+// A dimmer that has heard crossings 1 to 99 while off, and crossing 100 at this brightness.
+fn locked_dimmer(brightness: Brightness) -> Dimmer {
+  var dimmer = Dimmer.new(200)
+  for n in 1..100 { dimmer.cross(n) }
+  dimmer.set_brightness(brightness)
+  dimmer.cross(100)
+  dimmer
+}
+
+test "it fires at the same point after each true crossing, though the detector is lopsided" {
+  (brightness, delay) = each((1, 8800), (32_768, 6081), (65_535, 2000))
+  var dimmer = locked_dimmer(brightness)
+  for n in 101..=103 { dimmer.cross(n) }
+  expect Board.firings == [1_000_000 + delay, 1_010_000 + delay, 1_020_000 + delay]
+}
+
+test "it doesn't fire until it has locked" {
+  var dimmer = Dimmer.new(200)
+  dimmer.set_brightness(32_768)
+  for n in 1..=32 { dimmer.cross(n) }
+  expect Board.firings == [316_081]
+}
+
+test "when the pulses stop, it fires through four crossings and then rests" {
+  var dimmer = locked_dimmer(32_768)
+  dimmer.run_until(2_000_000)
+  expect Board.firings == [1_006_081, 1_016_081, 1_026_081, 1_036_081, 1_046_081]
+  expect dimmer.rhythm() == :searching and Board.alarm is none
+}
+
+test "switching off calls off a firing that's already planned" {
+  var dimmer = locked_dimmer(32_768)
+  dimmer.set_brightness(0)
+  for n in 101..=103 { dimmer.cross(n) }
+  expect Board.firings == []
+}
+
+test "brightening after a firing doesn't fire that half-wave again" {
+  var dimmer = locked_dimmer(32_768)
+  dimmer.run_until(1_007_000)
+  dimmer.set_brightness(full_brightness)
+  for n in 101..=102 { dimmer.cross(n) }
+  expect Board.firings == [1_006_081, 1_012_000]
+}
+
+test "alarms that nobody asked for change nothing" {
+  var dimmer = locked_dimmer(32_768)
+  for time in [1_002_000, 1_006_080, 1_006_081, 1_006_081, 1_009_000] { dimmer.ring_at(time) }
+  expect Board.firings == [1_006_081]
+}
+
+test "an alarm that comes too late for its half-wave doesn't fire" {
+  var dimmer = locked_dimmer(32_768)
+  dimmer.ring_at(each(1_009_501, 1_010_200, 9_000_000))
+  expect Board.firings == []
+}
+
+test "after a long stall it finds that the rhythm is lost, and doesn't catch up on firings" {
+  var dimmer = locked_dimmer(32_768)
+  dimmer.ring_at(9_000_000)
+  dimmer.run_until(10_000_000)
+  expect Board.firings == [] and dimmer.rhythm() == :searching
+}
