@@ -4,8 +4,9 @@ import ./pulse { Edge, max_spike }
 
 pub data Arrival { edge: Edge, error: Error }
 
-// `silent` is no pulse apart from spikes, and `clear` is just one, in the right direction. Anything
-// else is `unclear`, since noise that's dense enough would put some pulse in every window.
+// Leaving out spikes, `clear` is just one pulse, in the right direction. Several are `unclear`,
+// since dense noise would put some in every window. No pulse, or one in the wrong direction, is
+// `silent`.
 pub type Verdict = silent | unclear | clear(Error)
 
 // A spike takes back only one pulse, so a count that has reached 3 never gets back to 1.
@@ -33,7 +34,7 @@ pub fn Window.hear(edit self, arrival: Arrival) {
 }
 
 pub fn Window.verdict(self, expected: Edge) -> Verdict {
-  if @count == 0 { return :silent }
+  if @count > 1 { return :unclear }
   if @count == 1 and @first is some(only) and only.edge == expected { return :clear(only.error) }
-  :unclear
+  :silent
 }

@@ -7,7 +7,7 @@ fn verdict_on(arrivals: [(Edge, Error)]) -> Verdict {
 test "one pulse in the right direction is clear" {
   expect verdict_on([]) == :silent
   expect verdict_on([(:rising, -400)]) == :clear(-400)
-  expect verdict_on([(:falling, 0)]) == :unclear
+  expect verdict_on([(:falling, 0)]) == :silent
 }
 
 test "a spike doesn't count, and doesn't hide the real pulse" {
@@ -40,7 +40,7 @@ test "it agrees with a list of the pulses that are left" (arrivals: List<(Edge, 
   }
 
   expected: Verdict = match left {
-    [] => :silent
+    [] | [(:falling, _)] => :silent
     [(:rising, error)] => :clear(error)
     else => :unclear
   }

@@ -1,0 +1,166 @@
+// Simulates mains, a crossing detector and a board, to try a Dimmer without any hardware.
+//
+//     var bench = Bench.new(World { hertz: 60.0, spikes: 2.0 })
+//     bench.dimmer.set_brightness(20_000)
+//     for half_wave in bench.run(120) { … }
+
+pub module
+
+import random
+import ./dimmer { Board, DetectorDelay, Dimmer, Edge, Micros }
+import ./driver/pulse { Pulse }
+
+// The world outside the dimmer, which may be changed between runs. Times are in microseconds.
+pub data World {
+  hertz: F64 = 50.0,
+  has_power: Bool = true,
+
+  // How long after a crossing the detector's output changes, give or take `jitter`.
+  rising_delay: Int = 450,
+  falling_delay: Int = -50,
+  jitter: Size = 20,
+
+  // The chance that a crossing causes no pulse.
+  miss_chance: F64 = 0.0,
+
+  // How many times in a half-wave, on average, the output flips and comes straight back.
+  spikes: F64 = 0.0,
+
+  // How many lone false pulses a half-wave has, on average.
+  strays: F64 = 0.0,
+
+  // The point in each half-wave, from 0 to 1, at which a neighboring dimmer causes a spike.
+  neighbor: F64? = none,
+
+  // The most that an alarm comes late by.
+  alarm_latency: Size = 0,
+}
+
+// What really happened between two crossings. `firings` are in microseconds after the first.
+pub data HalfWave { length: F64, firings: List<F64> }
+
+pub type Bench {
+  pub dimmer: Dimmer,
+  pub world: World,
+  board: SimulatedBoard,
+  rng: random.Rng,
+
+  // The crossing that begins the next half-wave.
+  crossing: F64,
+  edge: Edge,
+
+  // The pulses that are still to come, with the soonest last.
+  pulses: List<Pulse>,
+}
+
+const spike_width = 30
+
+// The board doesn't start its timer at a crossing.
+const first_crossing = 12_345.6
+
+// Makes a bench with a dimmer that's off. The same seed gives the same noise.
+pub fn Bench.new(take world: World, detector_delay: DetectorDelay = 200, seed: Int = 0) -> Bench {
+  Bench {
+    dimmer: Dimmer.new(detector_delay),
+    world,
+    board: SimulatedBoard {},
+    rng: random.new(seed),
+    crossing: first_crossing,
+    edge: :rising,
+    pulses: [],
+  }
+}
+
+// Runs this many half-waves of the mains. Without power, they still mark the time.
+pub fn Bench.run(edit self, count: Size) -> List<HalfWave> {
+  require @world.hertz > 0.0
+
+  var half_waves = List<HalfWave>()
+  for _ in 0..count { half_waves.push(@run_half_wave()) }
+  half_waves
+}
+
+fn Bench.run_half_wave(edit self) -> HalfWave {
+  start = @crossing
+  length = 500_000.0 / @world.hertz
+  @add_noise(start, length)
+  @crossing += length
+  @edge = @edge.opposite()
+  @add_crossing_pulse()
+  @pulses.sort_by(queued => -queued.at)
+
+  @board.firings.clear()
+  @run_until(tick(@crossing))
+  HalfWave { length, firings: @board.firings.map(at => F64(at) - start) }
+}
+
+// Runs the interrupts that are due before `end`, in order.
+fn Bench.run_until(edit self, end: Micros) {
+  loop {
+    alarm_at = @board.alarm else end
+    if @pulses.last() is some(next) and next.at < min(alarm_at, end) {
+      @board.time = max(@board.time, next.at)
+      with Board = edit @board { @dimmer.on_pulse(next.edge) }
+      _ = @pulses.pop()
+    } else if alarm_at < end {
+      @board.time = max(@board.time, alarm_at)
+      @board.alarm = none
+      @board.latency = @rng.between(0, @world.alarm_latency)
+      with Board = edit @board { @dimmer.on_alarm() }
+    } else {
+      break
+    }
+  }
+
+  @board.time = end
+}
+
+fn Bench.add_crossing_pulse(edit self) {
+  if not @world.has_power or @rng.chance(@world.miss_chance) { return }
+  delay = if @edge is :rising { @world.rising_delay } else { @world.falling_delay }
+  at = tick(@crossing) + delay + @rng.between(-@world.jitter, @world.jitter)
+  @pulses.push(Pulse { edge: @edge, at })
+}
+
+fn Bench.add_noise(edit self, start: F64, length: F64) {
+  for at in @random_times(start, length, @world.spikes) { @add_spike(at) }
+  if @world.neighbor is some(point) { @add_spike(tick(start + point * length)) }
+  for at in @random_times(start, length, @world.strays) {
+    @pulses.push(Pulse { edge: if @rng.chance(0.5) { :rising } else { :falling }, at })
+  }
+}
+
+fn Bench.add_spike(edit self, at: Micros) {
+  @pulses.push(Pulse { edge: @edge.opposite(), at })
+  @pulses.push(Pulse { edge: @edge, at: at + spike_width })
+}
+
+// Returns times that are independent of each other, and `mean_count` in number on average.
+fn Bench.random_times(edit self, start: F64, length: F64, mean_count: F64) -> List<Micros> {
+  var times = List<Micros>(), point = 0.0
+  while mean_count > 0.0 {
+    point -= (1.0 - @rng.float()).ln() / mean_count
+    if point >= 1.0 { break }
+    times.push(tick(start + point * length))
+  }
+
+  times
+}
+
+// The timer's first reading at or after this time.
+fn tick(time: F64) -> Micros {
+  time.ceil().to_int(0, pulse.max_time) else panic("the simulation has outrun the timer")
+}
+
+type SimulatedBoard {
+  time: Micros = 0,
+  alarm: Int? = none,
+  latency: Int = 0,
+  firings: List<Int> = [],
+}
+
+SimulatedBoard is Board {
+  fn now(self) -> Micros { @time }
+  fn set_alarm(edit self, at: Int) { @alarm = max(at, @time) + @latency }
+  fn fire(edit self) { @firings.push(@time) }
+}

@@ -1,0 +1,130 @@
+// Runs the whole dimmer on simulated mains, and judges it by the true crossings.
+import dimmer { Brightness, full_brightness }
+import ../simulator { Bench, HalfWave, World }
+
+const half_brightness = 32_768
+
+// Half brightness fires this far into a half-wave.
+const half_phase = 0.6081
+
+fn running_bench(take world: World, seed: Int = 0, warm_up: Size = 150) -> Bench {
+  var bench = Bench.new(world, seed: seed)
+  bench.dimmer.set_brightness(half_brightness)
+  _ = bench.run(warm_up)
+  bench
+}
+
+// Expects one firing in every half-wave, within `tolerance` microseconds of the right instant.
+fn expect_steady(half_waves: [HalfWave], tolerance: F64) {
+  for wave in half_waves {
+    expect wave.firings.size == 1
+    expect (wave.firings[0] - half_phase * wave.length).abs() <= tolerance
+  }
+}
+
+fn is_dark(half_waves: [HalfWave]) -> Bool { half_waves.all(wave => wave.firings.is_empty()) }
+
+test "it fires on time at any mains frequency, however lopsided the detector" {
+  hertz = each(45.0, 50.0, 57.3, 60.0, 65.0)
+  skew = each(-550, 0, 550)
+  world = World { hertz, rising_delay: 200 + skew, falling_delay: 200 - skew, jitter: 0 }
+  var bench = running_bench(world, warm_up: 35)
+  expect_steady(bench.run(300), 3.0)
+}
+
+test "less than the detector's jitter reaches the lamp" {
+  var bench = running_bench(World { jitter: 100 }, each(0..5))
+  expect_steady(bench.run(3000), 100.0)
+}
+
+test "spikes, strays and missing pulses don't cost a single half-wave" {
+  world = World { hertz: 60.0, spikes: 3.0, strays: 0.5, miss_chance: 0.02, alarm_latency: 10 }
+  var bench = running_bench(world, each(0..5))
+  expect_steady(bench.run(3000), 120.0)
+}
+
+test "it locks onto the mains, and not onto a neighboring dimmer" {
+  var bench = running_bench(World { neighbor: F64(each(0..40)) / 40.0, jitter: 0 })
+  expect_steady(bench.run(100), 130.0)
+}
+
+test "it follows a generator that drifts by 1 Hz a second" {
+  change = each(-0.01, 0.01)
+  var bench = running_bench(World {})
+  for _ in 0..400 {
+    bench.world.hertz += change
+    expect_steady(bench.run(1), 250.0)
+  }
+}
+
+test "in a power cut it stops within five half-waves, and it comes back by itself" {
+  var bench = running_bench(World { spikes: each(0.0, 2.0) })
+  bench.world.has_power = false
+  expect is_dark(bench.run(200)[5..])
+  bench.world.has_power = true
+  expect_steady(bench.run(200)[50..], 40.0)
+}
+
+test "noise alone never starts it" {
+  (spikes, strays) = each((5.0, 0.0), (50.0, 0.0), (0.0, 1.0), (0.0, 3.0), (0.0, 25.0), (5.0, 5.0))
+  var bench = running_bench(World { has_power: false, spikes, strays }, warm_up: 0)
+  expect is_dark(bench.run(3000))
+}
+
+test "noise alone can't keep it going" {
+  var bench = running_bench(World {}, each(0..4))
+  bench.world = World { has_power: false, strays: each(3.0, 12.0, 25.0, 100.0) }
+  expect is_dark(bench.run(300)[40..])
+}
+
+test "it never fires on a supply that's out of range" {
+  var bench =
+    running_bench(World { hertz: each(16.7, 40.0, 70.0, 100.0, 150.0, 400.0) }, warm_up: 0)
+  expect is_dark(bench.run(1000))
+}
+
+test "after a jump in phase it stops, and then finds the new phase" {
+  var bench = running_bench(World {})
+  bench.world.hertz = each(26.0, 33.0, 45.0, 56.0, 100.0, 400.0)
+  _ = bench.run(1)
+  bench.world.hertz = 50.0
+  after = bench.run(150)
+  expect is_dark(after[5..25])
+  expect_steady(after[50..], 40.0)
+}
+
+test "it follows a switch from 50 Hz to 60 Hz" {
+  var bench = running_bench(World {})
+  bench.world.hertz = 60.0
+  expect_steady(bench.run(150)[50..], 40.0)
+}
+
+type Hertz = Int where 45 <= it <= 65
+
+test "no half-wave fires twice, whatever the settings and however late the alarms" (
+  settings: List<Brightness>,
+  hertz: Hertz,
+  latency: u16,
+  seed: u8,
+) {
+  var bench = running_bench(World { hertz: F64(hertz), spikes: 1.0, miss_chance: 0.05 }, seed)
+  bench.world.alarm_latency = latency
+  for brightness in settings + [1, full_brightness, 1, full_brightness] {
+    bench.dimmer.set_brightness(brightness)
+    expect bench.run(2).all(wave => wave.firings.size <= 1)
+  }
+}
+
+test "on the same mains, a brighter setting never fires later" (
+  a: Brightness,
+  b: Brightness,
+  hertz: Hertz,
+  seed: u8,
+) {
+  var dim = running_bench(World { hertz: F64(hertz), jitter: 60, spikes: 1.0 }, seed)
+  var bright = copy dim
+  dim.dimmer.set_brightness(max(min(a, b), 1))
+  bright.dimmer.set_brightness(max(max(a, b), 1))
+  dim_waves = dim.run(20)
+  for n, wave in bright.run(20) { expect wave.firings[0] <= dim_waves[n].firings[0] }
+}
