@@ -1,11 +1,13 @@
 // A driver for a leading-edge wall dimmer, which switches a lamp on partway through each half-wave.
 //
-// Provide a Board, and call `on_pulse` and `on_alarm` from its two interrupts. Calls on one Dimmer
-// mustn't overlap, so give both interrupts one priority, and mask them around any other call.
+// Provide a Board, call `on_pulse` and `on_alarm` from its two interrupts, and call `poll` from the
+// main loop. Calls on one Dimmer mustn't overlap, so give both interrupts one priority, and mask
+// them around any other call.
 
 pub module
 
 import ./driver/curve { Phase, firing_time, phase_of }
+import ./driver/fade { Fade }
 import ./driver/gate { Gate }
 import ./driver/pll
 import ./driver/pulse { Pulse }
@@ -37,7 +39,22 @@ pub port Board {
 // What the next alarm is for.
 type Stage = close_window | fire(Int)
 
-pub type Dimmer { tracker: Tracker, gate: Gate, stage: Stage, level: Brightness, phase: Phase }
+pub type Dimmer {
+  // The interrupts' own state.
+  tracker: Tracker,
+  gate: Gate,
+  stage: Stage,
+
+  // What the main loop has worked out for them.
+  level: Brightness,
+  phase: Phase,
+
+  // The main loop's own state.
+  fade: Fade,
+
+  // The setting, or how far a fade had got at the last `poll`.
+  pub readonly brightness: Brightness,
+}
   claim @phase == phase_of(@level)
   claim @stage is :close_window or @tracker.rhythm() is :locked
 
@@ -50,13 +67,33 @@ pub fn Dimmer.new(detector_delay: DetectorDelay) -> Dimmer {
     stage: :close_window,
     level: 0,
     phase: phase_of(0),
+    fade: Fade.steady(0),
+    brightness: 0,
   }
 }
 
 // The switch fires only while this is `locked`.
 pub fn Dimmer.rhythm(self) -> Rhythm { @tracker.rhythm() }
 
+// Changes the brightness from the next half-wave on, and ends any fade. Off takes effect at once.
 pub fn Dimmer.set_brightness(edit self, brightness: Brightness) {
+  @fade = Fade.steady(brightness)
+  @show(brightness)
+}
+
+// Starts a fade from the present brightness, in place of any other fade.
+pub fn Dimmer.fade_to(edit self, target: Brightness, duration_ms: u32) uses Board {
+  now = Board.now()
+  @fade = Fade.new(@brightness, target, now, duration_ms)
+  @show(@fade.at(now))
+}
+
+// Does the work that's kept out of the interrupts. Call it at least once in each half-wave, or a
+// fade will move in larger steps. The switch fires on time whether it's called or not.
+pub fn Dimmer.poll(edit self) uses Board { @show(@fade.at(Board.now())) }
+
+fn Dimmer.show(edit self, brightness: Brightness) {
+  @brightness = brightness
   @level = brightness
   @phase = phase_of(brightness)
 }

@@ -7,7 +7,7 @@
 pub module
 
 import random
-import ./dimmer { Board, DetectorDelay, Dimmer, Edge, Micros }
+import ./dimmer { Board, Brightness, DetectorDelay, Dimmer, Edge, Micros }
 import ./driver/pulse { Pulse }
 
 // The world outside the dimmer, which may be changed between runs. Times are in microseconds.
@@ -34,6 +34,9 @@ pub data World {
 
   // The most that an alarm comes late by.
   alarm_latency: Size = 0,
+
+  // How often the main loop calls `poll`.
+  poll_interval: Size = 2000,
 }
 
 // What really happened between two crossings. `firings` are in microseconds after the first.
@@ -51,6 +54,7 @@ pub type Bench {
 
   // The pulses that are still to come, with the soonest last.
   pulses: List<Pulse>,
+  next_poll: Int,
 }
 
 const spike_width = 30
@@ -68,16 +72,22 @@ pub fn Bench.new(take world: World, detector_delay: DetectorDelay = 200, seed: I
     crossing: first_crossing,
     edge: :rising,
     pulses: [],
+    next_poll: 0,
   }
 }
 
 // Runs this many half-waves of the mains. Without power, they still mark the time.
 pub fn Bench.run(edit self, count: Size) -> List<HalfWave> {
-  require @world.hertz > 0.0
+  require @world.hertz > 0.0, @world.poll_interval > 0
 
   var half_waves = List<HalfWave>()
   for _ in 0..count { half_waves.push(@run_half_wave()) }
   half_waves
+}
+
+// Calls the dimmer's `fade_to`, which needs the bench's board for the time.
+pub fn Bench.fade_to(edit self, target: Brightness, duration_ms: u32) {
+  with Board = edit @board { @dimmer.fade_to(target, duration_ms) }
 }
 
 fn Bench.run_half_wave(edit self) -> HalfWave {
@@ -90,7 +100,14 @@ fn Bench.run_half_wave(edit self) -> HalfWave {
   @pulses.sort_by(queued => -queued.at)
 
   @board.firings.clear()
-  @run_until(tick(@crossing))
+  end = tick(@crossing)
+  while @next_poll < end {
+    @run_until(@next_poll)
+    with Board = edit @board { @dimmer.poll() }
+    @next_poll += @world.poll_interval
+  }
+
+  @run_until(end)
   HalfWave { length, firings: @board.firings.map(at => F64(at) - start) }
 }
 

@@ -128,3 +128,23 @@ test "on the same mains, a brighter setting never fires later" (
   dim_waves = dim.run(20)
   for n, wave in bright.run(20) { expect wave.firings[0] <= dim_waves[n].firings[0] }
 }
+
+test "a slow fade moves the firing one way, by at most 3 us in a half-wave" {
+  var bench = running_bench(World { jitter: 0 })
+  bench.fade_to(full_brightness, 60_000)
+  delays = bench.run(6002).map(wave => wave.firings[0])
+  for n in 1..delays.size { expect -0.01 < delays[n - 1] - delays[n] < 3.01 }
+  expect (delays[6001] - 2000.0).abs() < 2.0
+}
+
+test "a fade out ends in the dark, on time" {
+  var bench = running_bench(World {})
+  bench.fade_to(0, 1000)
+  expect bench.run(100).all(wave => wave.firings.size == 1)
+  expect is_dark(bench.run(100))
+}
+
+test "the light stays steady when the main loop stalls" {
+  var bench = running_bench(World { poll_interval: 60_000_000 })
+  expect_steady(bench.run(500), 40.0)
+}
