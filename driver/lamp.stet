@@ -1,0 +1,114 @@
+// Learns the lowest level that a lamp can hold, which is its floor.
+//
+// Many lamps need more to start than to stay lit. So a dark lamp is boosted until it lights, and is
+// then let down slowly. If it goes out twice at about the same level, the floor is put just above.
+import ./curve { Brightness }
+
+// Half brightness. A lamp that's dark there is broken or gone, and mustn't use up the whole range.
+pub const max_floor = 32_768
+
+pub type Floor = Int where 0 <= it <= max_floor
+
+// How far the boost goes up for a dark half-wave, and down for a lit one.
+const climb = 1024
+const glide = 128
+
+// How close two dropouts have to be, and how far above them the floor goes. It's about 80 us of
+// firing time, which is more than the estimate wanders.
+const margin = 1024
+
+// How many lit half-waves make up for one dropout.
+const memory = 1000
+
+// How many half-waves in a row it takes to decide that the lamp has gone, or has come back.
+const patience = 100
+
+// `dropped` is a dark half-wave straight after a lit one.
+pub type Outcome = lit | dropped | dark
+
+// What came of firing one half-wave at this level.
+pub data Reading { outcome: Outcome, level: Brightness }
+
+type Dropout { level: Floor, lit_since: Int } where 0 <= lit_since < memory
+
+pub type Lamp {
+  pub readonly floor: Floor,
+  pub readonly is_missing: Bool = false,
+  boost: Floor = 0,
+  last_dropout: Dropout? = none,
+
+  // The number of readings in a row that have gone against `is_missing`.
+  doubts: Int = 0,
+} where 0 <= doubts < patience
+
+pub fn Lamp.new(floor: Floor) -> Lamp { Lamp { floor } }
+
+// The level to fire at for this setting.
+pub fn Lamp.level_for(self, brightness: Brightness) -> Brightness {
+  if brightness == 0 { 0 } else { max(brightness, max(@floor, @boost)) }
+}
+
+// Ends a boost that the setting has made needless, so that it can't come back with a later one.
+pub fn Lamp.follow(edit self, brightness: Brightness) {
+  if brightness == 0 or brightness >= @boost { @boost = 0 }
+}
+
+pub fn Lamp.learn(edit self, reading: Reading) {
+  // The floor only rises for a dropout, and never far above it.
+  claim if @floor > old @floor {
+    reading.outcome is :dropped and @floor <= reading.level + 2048
+  }
+
+  // What has been learned is only forgotten with its lamp.
+  claim if @floor < old @floor { @is_missing }
+
+  match reading.outcome {
+    :lit => @note_lit()
+    :dropped => @note_dropout(reading.level)
+    :dark => {}
+  }
+
+  if reading.outcome is not :lit { @boost = min(reading.level + climb, max_floor) }
+  @note_presence(reading)
+}
+
+fn Lamp.note_lit(edit self) {
+  if not @is_missing { @boost = max(@boost - glide, 0) }
+  if @last_dropout is some(last) {
+    is_forgiven = last.lit_since + 1 == memory
+    @last_dropout = if is_forgiven {
+      none
+    } else {
+      Dropout { ..last, lit_since: last.lit_since + 1 }
+    }
+  }
+}
+
+fn Lamp.note_dropout(edit self, level: Brightness) {
+  // A lamp that's being screwed in makes and breaks contact, which says nothing about its floor.
+  if @is_missing or level >= max_floor { return }
+
+  if @last_dropout is some(last) and (level - last.level).abs() <= margin {
+    @floor = max(@floor, min(max(level, last.level) + margin, max_floor))
+    @last_dropout = none
+  } else {
+    @last_dropout = Dropout { level, lit_since: 0 }
+  }
+}
+
+fn Lamp.note_presence(edit self, reading: Reading) {
+  is_lit = reading.outcome is :lit
+  is_against = if @is_missing { is_lit } else { not is_lit and reading.level >= max_floor }
+  if not is_against {
+    @doubts = 0
+  } else if @doubts + 1 < patience {
+    @doubts += 1
+  } else {
+    // The next lamp may not be like the last, so it starts with nothing learned.
+    self = Lamp {
+      floor: if @is_missing { @floor } else { 0 },
+      is_missing: not @is_missing,
+      boost: @boost,
+    }
+  }
+}

@@ -1,0 +1,67 @@
+fn Lamp.see(edit self, outcome: Outcome, level: Brightness, times: Size = 1) {
+  for _ in 0..times { @learn(Reading { outcome, level }) }
+}
+
+test "a dark lamp is boosted, and let down again once it has lit" {
+  var lamp = Lamp.new(0)
+  lamp.see(:dark, 500)
+  expect lamp.level_for(500) == 1524 and lamp.level_for(2000) == 2000 and lamp.level_for(0) == 0
+  lamp.see(:lit, 1524)
+  expect lamp.level_for(500) == 1396
+  lamp.see(:lit, 1396, times: 7)
+  expect lamp.level_for(500) == 500 and lamp.floor == 0
+}
+
+test "two dropouts teach a floor only if they're at about the same level" {
+  (second, floor) = each((3975, 0), (3976, 6024), (5000, 6024), (6024, 7048), (6025, 0))
+  var lamp = Lamp.new(0)
+  lamp.see(:dropped, 5000)
+  expect lamp.floor == 0
+  lamp.see(:dropped, second)
+  expect lamp.floor == floor
+}
+
+test "a dropout is forgotten after a thousand lit half-waves" {
+  (lit, floor) = each((999, 6024), (1000, 0))
+  var lamp = Lamp.new(0)
+  lamp.see(:dropped, 5000)
+  lamp.see(:lit, 5000, times: lit)
+  lamp.see(:dropped, 5000)
+  expect lamp.floor == floor
+}
+
+test "the floor stays in the lower half of the range" {
+  (level, floor) = each((32_767, 32_768), (32_768, 0), (65_535, 0))
+  var lamp = Lamp.new(0)
+  lamp.see(:dropped, level, times: 2)
+  expect lamp.floor == floor
+}
+
+test "a lamp that stays dark at half brightness is missing, and its floor is forgotten" {
+  var lamp = Lamp.new(9000)
+  lamp.see(:dark, 32_767, times: 500)
+  lamp.see(:dark, 32_768, times: 99)
+  expect not lamp.is_missing and lamp.floor == 9000
+  lamp.see(:dark, 32_768)
+  expect lamp.is_missing and lamp.floor == 0
+}
+
+test "a lamp that's being screwed in teaches nothing until it has been lit for a while" {
+  var lamp = Lamp.new(0)
+  lamp.see(:dark, 32_768, times: 100)
+  for _ in 0..5 {
+    lamp.see(:lit, lamp.level_for(1), times: 99)
+    lamp.see(:dropped, lamp.level_for(1))
+  }
+
+  expect lamp.is_missing and lamp.floor == 0
+  lamp.see(:lit, 32_768, times: 100)
+  expect not lamp.is_missing
+}
+
+test "a boost doesn't outlast switching off, or a brighter setting" {
+  var lamp = Lamp.new(0)
+  lamp.see(:dark, 20_000)
+  lamp.follow(each(0, 30_000))
+  expect lamp.level_for(500) == 500
+}
