@@ -8,7 +8,7 @@ pub module
 
 import random
 import ./dimmer { Board, Brightness, DetectorDelay, Dimmer, Edge, Micros }
-import ./driver/pulse { Pulse }
+import ./driver/pulse { max_time }
 
 // The world outside the dimmer, which may be changed between runs. Times are in microseconds.
 pub data World {
@@ -52,8 +52,10 @@ pub type Bench {
   crossing: F64,
   edge: Edge,
 
-  // The pulses that are still to come, with the soonest last.
-  pulses: List<Pulse>,
+  detector: Detector,
+
+  // What's still to happen to the detector, with the soonest last.
+  events: List<Event>,
   next_poll: Int,
 }
 
@@ -71,7 +73,8 @@ pub fn Bench.new(take world: World, detector_delay: DetectorDelay = 200, seed: I
     rng: random.new(seed),
     crossing: first_crossing,
     edge: :rising,
-    pulses: [],
+    detector: Detector { last_crossing: :rising, is_flipped: false },
+    events: [],
     next_poll: 0,
   }
 }
@@ -97,7 +100,7 @@ fn Bench.run_half_wave(edit self) -> HalfWave {
   @crossing += length
   @edge = @edge.opposite()
   @add_crossing_pulse()
-  @pulses.sort_by(queued => -queued.at)
+  @events.sort_by(event => -event.at)
 
   @board.firings.clear()
   end = tick(@crossing)
@@ -115,10 +118,13 @@ fn Bench.run_half_wave(edit self) -> HalfWave {
 fn Bench.run_until(edit self, end: Micros) {
   loop {
     alarm_at = @board.alarm else end
-    if @pulses.last() is some(next) and next.at < min(alarm_at, end) {
+    if @events.last() is some(next) and next.at < min(alarm_at, end) {
       @board.time = max(@board.time, next.at)
-      with Board = edit @board { @dimmer.on_pulse(next.edge) }
-      _ = @pulses.pop()
+      if @detector.react(next.cause) is some(edge) {
+        with Board = edit @board { @dimmer.on_pulse(edge) }
+      }
+
+      _ = @events.pop()
     } else if alarm_at < end {
       @board.time = max(@board.time, alarm_at)
       @board.alarm = none
@@ -133,23 +139,24 @@ fn Bench.run_until(edit self, end: Micros) {
 }
 
 fn Bench.add_crossing_pulse(edit self) {
-  if not @world.has_power or @rng.chance(@world.miss_chance) { return }
+  if not @world.has_power { return }
   delay = if @edge is :rising { @world.rising_delay } else { @world.falling_delay }
   at = tick(@crossing) + delay + @rng.between(-@world.jitter, @world.jitter)
-  @pulses.push(Pulse { edge: @edge, at })
+  is_missed = @rng.chance(@world.miss_chance)
+  @events.push(Event { at, cause: if is_missed { :missed(@edge) } else { :crossing(@edge) } })
 }
 
 fn Bench.add_noise(edit self, start: F64, length: F64) {
   for at in @random_times(start, length, @world.spikes) { @add_spike(at) }
   if @world.neighbor is some(point) { @add_spike(tick(start + point * length)) }
   for at in @random_times(start, length, @world.strays) {
-    @pulses.push(Pulse { edge: if @rng.chance(0.5) { :rising } else { :falling }, at })
+    @events.push(Event { at, cause: :stray(if @rng.chance(0.5) { :rising } else { :falling }) })
   }
 }
 
 fn Bench.add_spike(edit self, at: Micros) {
-  @pulses.push(Pulse { edge: @edge.opposite(), at })
-  @pulses.push(Pulse { edge: @edge, at: at + spike_width })
+  @events.push(Event { at, cause: :flip })
+  @events.push(Event { at: at + spike_width, cause: :flip })
 }
 
 // Returns times that are independent of each other, and `mean_count` in number on average.
@@ -166,7 +173,25 @@ fn Bench.random_times(edit self, start: F64, length: F64, mean_count: F64) -> Li
 
 // The timer's first reading at or after this time.
 fn tick(time: F64) -> Micros {
-  time.ceil().to_int(0, pulse.max_time) else panic("the simulation has outrun the timer")
+  time.ceil().to_int(0, max_time) else panic("the simulation has outrun the timer")
+}
+
+type Cause = crossing(Edge) | missed(Edge) | flip | stray(Edge)
+type Event { at: Micros, cause: Cause }
+
+// Its output follows the mains, and is upside down during a spike.
+type Detector { last_crossing: Edge, is_flipped: Bool }
+
+// Returns the direction of the pulse that the board hears, if any.
+fn Detector.react(edit self, cause: Cause) -> Edge? {
+  match cause {
+    :crossing(edge) | :missed(edge) => @last_crossing = edge
+    :flip => @is_flipped = not @is_flipped
+    :stray(edge) => return edge
+  }
+
+  if cause is :missed(_) { return none }
+  if @is_flipped { @last_crossing.opposite() } else { @last_crossing }
 }
 
 type SimulatedBoard {

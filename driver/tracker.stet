@@ -62,7 +62,7 @@ pub fn Tracker.hear(edit self, pulse: Pulse) {
 
   if edit @track is some(track)
       and Error.of(pulse.at - track.estimate.expected_at()) is some(error) {
-    track.window.hear(Arrival { edge: pulse.edge, error })
+    track.window.hear(Arrival { is_expected: pulse.edge == track.estimate.edge, error })
   }
 }
 
@@ -81,7 +81,7 @@ pub fn Tracker.close_window(edit self, now: Micros) -> Bool {
 fn Track.next(self) -> Track? {
   require @estimate.expected_at() <= max_time
 
-  verdict = @window.verdict(@estimate.edge)
+  verdict = @window.verdict()
   silence = try Silence.of(if verdict is :silent { @silence + 1 } else { 0 })
   earned = if verdict is :clear(_) { 1 } else { -doubt }
   trust = try Trust.of(min(@trust + earned, full_trust))
