@@ -8,7 +8,9 @@ pub module
 
 import ./driver/curve { Phase, firing_time, phase_of }
 import ./driver/fade { Fade }
+import ./driver/feedback { Feedback }
 import ./driver/gate { Gate }
+import ./driver/lamp { Lamp }
 import ./driver/pll
 import ./driver/pulse { Pulse }
 import ./driver/tracker { Tracker }
@@ -19,9 +21,16 @@ pub type Micros = pulse.Micros
 pub type Edge = pulse.Edge
 pub type Brightness = curve.Brightness
 pub type DetectorDelay = pll.DetectorDelay
+pub type Floor = lamp.Floor
 pub type Rhythm = tracker.Rhythm
 
 pub const full_brightness = curve.full_brightness
+
+// How long the current takes to settle after a firing, in microseconds.
+const settling_time = 200
+
+// If a firing or its sample is later than this, the current doesn't show what the level does.
+const max_lateness = 200
 
 // The hardware that the driver runs on.
 pub port Board {
@@ -34,16 +43,23 @@ pub port Board {
 
   // Sends the switch a short pulse. It then conducts until its current stops.
   fire()
+
+  // Says whether current is flowing through the lamp.
+  has_current() readonly -> Bool
 }
 
 // What the next alarm is for.
-type Stage = close_window | fire(Int)
+type Stage = close_window | fire(Plan) | sample(Plan)
+
+// When this half-wave's firing is, and which level it's for.
+type Plan { at: Int, level: Brightness } where at <= 2 * pulse.max_time
 
 pub type Dimmer {
   // The interrupts' own state.
   tracker: Tracker,
   gate: Gate,
   stage: Stage,
+  feedback: Feedback,
 
   // What the main loop has worked out for them.
   level: Brightness,
@@ -51,6 +67,7 @@ pub type Dimmer {
 
   // The main loop's own state.
   fade: Fade,
+  lamp: Lamp,
 
   // The setting, or how far a fade had got at the last `poll`.
   pub readonly brightness: Brightness,
@@ -65,15 +82,29 @@ pub fn Dimmer.new(detector_delay: DetectorDelay) -> Dimmer {
     tracker: Tracker.new(detector_delay),
     gate: Gate.new(),
     stage: :close_window,
+    feedback: Feedback.new(),
     level: 0,
     phase: phase_of(0),
     fade: Fade.steady(0),
+    lamp: Lamp.new(0),
     brightness: 0,
   }
 }
 
 // The switch fires only while this is `locked`.
 pub fn Dimmer.rhythm(self) -> Rhythm { @tracker.rhythm() }
+
+// The lowest level that the lamp is known to hold. A lower setting, other than off, gives this one.
+pub fn Dimmer.floor(self) -> Floor { @lamp.floor }
+
+// Restores a floor that was saved. For a new lamp, pass 0.
+pub fn Dimmer.set_floor(edit self, floor: Floor) {
+  @lamp = Lamp.new(floor)
+  @show(@brightness)
+}
+
+// Whether the lamp has drawn no current for about a second, even at half brightness.
+pub fn Dimmer.is_lamp_missing(self) -> Bool { @lamp.is_missing }
 
 // Changes the brightness from the next half-wave on, and ends any fade. Off takes effect at once.
 pub fn Dimmer.set_brightness(edit self, brightness: Brightness) {
@@ -88,14 +119,18 @@ pub fn Dimmer.fade_to(edit self, target: Brightness, duration_ms: u32) uses Boar
   @show(@fade.at(now))
 }
 
-// Does the work that's kept out of the interrupts. Call it at least once in each half-wave, or a
-// fade will move in larger steps. The switch fires on time whether it's called or not.
-pub fn Dimmer.poll(edit self) uses Board { @show(@fade.at(Board.now())) }
+// Does the work that's kept out of the interrupts. Call it at least once in each half-wave, or
+// fades get coarser and learning slower. The switch fires on time whether it's called or not.
+pub fn Dimmer.poll(edit self) uses Board {
+  if @feedback.take_reading() is some(reading) { @lamp.learn(reading) }
+  @show(@fade.at(Board.now()))
+}
 
 fn Dimmer.show(edit self, brightness: Brightness) {
   @brightness = brightness
-  @level = brightness
-  @phase = phase_of(brightness)
+  @lamp.follow(brightness)
+  @level = @lamp.level_for(brightness)
+  @phase = phase_of(@level)
 }
 
 // Call this when the detector's output changes, with the direction that it changed in.
@@ -114,7 +149,8 @@ pub fn Dimmer.on_alarm(edit self) uses Board {
   now = Board.now()
   match @stage {
     :close_window => @close_window(now)
-    :fire(at) => if now >= at { @fire(now) }
+    :fire(plan) => if now >= plan.at { @fire(plan, now) }
+    :sample(plan) => if now >= plan.at + settling_time { @sample(plan, now) }
   }
 
   @set_alarm()
@@ -123,20 +159,36 @@ pub fn Dimmer.on_alarm(edit self) uses Board {
 fn Dimmer.close_window(edit self, now: Micros) {
   proved require @stage is :close_window
 
-  if not @tracker.close_window(now) or @level == 0 { return }
-  if @tracker.rhythm() is :locked and @tracker.half_wave() is some(wave) {
-    @stage = :fire(firing_time(wave, @phase))
+  if not @tracker.close_window(now) { return }
+  @feedback.end_half_wave(@tracker.heard_crossing())
+  if @level > 0 and @tracker.rhythm() is :locked and @tracker.half_wave() is some(wave) {
+    @stage = :fire(Plan { at: firing_time(wave, @phase), level: @level })
   }
 }
 
-fn Dimmer.fire(edit self, now: Micros) {
+fn Dimmer.fire(edit self, plan: Plan, now: Micros) {
+  proved require @stage is :fire(_)
+
   @stage = :close_window
-  if @level > 0 and @tracker.half_wave() is some(wave) and @gate.admit(wave, now) { Board.fire() }
+  if @level > 0 and @tracker.half_wave() is some(wave) and @gate.admit(wave, now) {
+    Board.fire()
+    if @tracker.heard_crossing() and now <= plan.at + max_lateness {
+      @stage = :sample(Plan { ..plan, at: now })
+    }
+  }
+}
+
+fn Dimmer.sample(edit self, plan: Plan, now: Micros) {
+  @stage = :close_window
+  if now <= plan.at + settling_time + max_lateness {
+    @feedback.sample(plan.level, Board.has_current())
+  }
 }
 
 fn Dimmer.set_alarm(self) {
   match @stage {
     :close_window => if @tracker.window_closes_at() is some(at) { Board.set_alarm(at) }
-    :fire(at) => Board.set_alarm(at)
+    :fire(plan) => Board.set_alarm(plan.at)
+    :sample(plan) => Board.set_alarm(plan.at + settling_time)
   }
 }

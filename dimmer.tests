@@ -5,6 +5,7 @@ FakeBoard is Board {
   fn now(self) -> Micros { @time }
   fn set_alarm(edit self, at: Int) { @alarm = at }
   fn fire(edit self) { @firings.push(@time) }
+  fn has_current(self) -> Bool { true }
 }
 
 with Board = FakeBoard {}

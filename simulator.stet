@@ -1,4 +1,4 @@
-// Simulates mains, a crossing detector and a board, to try a Dimmer without any hardware.
+// Simulates mains, a crossing detector, a lamp and a board, to try a Dimmer without any hardware.
 //
 //     var bench = Bench.new(World { hertz: 60.0, spikes: 2.0 })
 //     bench.dimmer.set_brightness(20_000)
@@ -32,6 +32,9 @@ pub data World {
   // The point in each half-wave, from 0 to 1, at which a neighboring dimmer causes a spike.
   neighbor: F64? = none,
 
+  // It's none if the socket is empty.
+  lamp: Lamp? = Lamp {},
+
   // The most that an alarm comes late by.
   alarm_latency: Size = 0,
 
@@ -39,8 +42,12 @@ pub data World {
   poll_interval: Size = 2000,
 }
 
+// The share of a half-wave, from 0 to 1, that a lamp needs in order to light, and to stay lit. The
+// default is a filament, which draws current however little it gets.
+pub data Lamp { to_start: F64 = 0.0, to_hold: F64 = 0.0 }
+
 // What really happened between two crossings. `firings` are in microseconds after the first.
-pub data HalfWave { length: F64, firings: List<F64> }
+pub data HalfWave { length: F64, firings: List<F64>, is_lit: Bool }
 
 pub type Bench {
   pub dimmer: Dimmer,
@@ -102,7 +109,7 @@ fn Bench.run_half_wave(edit self) -> HalfWave {
   @add_crossing_pulse()
   @events.sort_by(event => -event.at)
 
-  @board.firings.clear()
+  @board.begin_half_wave(@world, @crossing, length)
   end = tick(@crossing)
   while @next_poll < end {
     @run_until(@next_poll)
@@ -111,7 +118,7 @@ fn Bench.run_half_wave(edit self) -> HalfWave {
   }
 
   @run_until(end)
-  HalfWave { length, firings: @board.firings.map(at => F64(at) - start) }
+  HalfWave { length, firings: @board.firings.map(at => F64(at) - start), is_lit: @board.is_lit }
 }
 
 // Runs the interrupts that are due before `end`, in order.
@@ -199,10 +206,30 @@ type SimulatedBoard {
   alarm: Int? = none,
   latency: Int = 0,
   firings: List<Int> = [],
+  is_lit: Bool = false,
+
+  // The latest firing that would light the lamp in this half-wave, if any would.
+  last_chance: F64? = none,
+}
+
+fn SimulatedBoard.begin_half_wave(edit self, world: World, end: F64, length: F64) {
+  @last_chance = none
+  if world.has_power and world.lamp is some(lamp) {
+    needed = if @is_lit { lamp.to_hold } else { lamp.to_start }
+    @last_chance = end - length * needed
+  }
+
+  @is_lit = false
+  @firings.clear()
 }
 
 SimulatedBoard is Board {
   fn now(self) -> Micros { @time }
   fn set_alarm(edit self, at: Int) { @alarm = max(at, @time) + @latency }
-  fn fire(edit self) { @firings.push(@time) }
+  fn has_current(self) -> Bool { @is_lit }
+
+  fn fire(edit self) {
+    @firings.push(@time)
+    if @last_chance is some(latest) and F64(@time) <= latest { @is_lit = true }
+  }
 }

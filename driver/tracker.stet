@@ -42,6 +42,9 @@ pub fn Tracker.window_closes_at(self) -> Int? { (try @track).estimate.window_clo
 // The half-wave that began at the last crossing whose window has closed.
 pub fn Tracker.half_wave(self) -> HalfWave? { (try @track).estimate.half_wave() }
 
+// Whether that crossing was heard, and not just estimated.
+pub fn Tracker.heard_crossing(self) -> Bool { @track is some(track) and track.silence == 0 }
+
 // Only notes the pulse. The estimate moves when the window closes, and all of its pulses are known.
 pub fn Tracker.hear(edit self, pulse: Pulse) {
   claim if (old self).expected_at() is some(expected) and (pulse.at - expected).abs() > 400 {

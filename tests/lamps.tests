@@ -1,0 +1,117 @@
+// Runs the whole dimmer with simulated lamps, and judges it by whether they stay lit.
+import dimmer { full_brightness }
+import ../simulator { Bench, HalfWave, Lamp, World }
+
+const led = Lamp { to_start: 0.3, to_hold: 0.22 }
+
+fn bench_at_lowest_setting(take world: World, seed: Int = 0) -> Bench {
+  var bench = Bench.new(world, seed: seed)
+  bench.dimmer.set_brightness(1)
+  bench
+}
+
+fn dropouts(half_waves: [HalfWave]) -> Int {
+  var count = 0
+  for n in 1..half_waves.size {
+    count += Int(half_waves[n - 1].is_lit and not half_waves[n].is_lit)
+  }
+
+  count
+}
+
+// Expects the lamp to stay lit, on no more than 1.5% of a half-wave over what it needs.
+fn expect_just_held(half_waves: [HalfWave], lamp: Lamp) {
+  for wave in half_waves {
+    expect wave.is_lit and 1.0 - wave.firings[0] / wave.length <= lamp.to_hold + 0.015
+  }
+}
+
+test "it finds the lowest level that each lamp can hold, at the cost of two blinks" {
+  to_hold = each(0.13, 0.18, 0.25, 0.33)
+  lamp = Lamp { to_start: to_hold + each(0.0, 0.05), to_hold }
+  var bench = bench_at_lowest_setting(World { hertz: each(50.0, 60.0), lamp })
+  expect dropouts(bench.run(500)) == 2
+  expect_just_held(bench.run(2000), lamp)
+}
+
+test "it learns through noise, late alarms and a slow main loop" {
+  world = World {
+    lamp: led,
+    spikes: 2.0,
+    miss_chance: 0.02,
+    alarm_latency: 20,
+    poll_interval: each(2000, 35_000),
+  }
+
+  var bench = bench_at_lowest_setting(world, each(0..5))
+  _ = bench.run(2000)
+  expect_just_held(bench.run(2000), led)
+}
+
+test "a filament keeps the whole range" {
+  var bench = bench_at_lowest_setting(World {})
+  expect_just_held(bench.run(1000)[40..], Lamp { to_hold: 0.12 })
+  expect bench.dimmer.floor() == 0
+}
+
+test "a learned lamp fades down, and starts from off, without a blink" {
+  var bench = bench_at_lowest_setting(World { lamp: led })
+  _ = bench.run(500)
+  bench.dimmer.set_brightness(full_brightness)
+  bench.fade_to(1, 3000)
+  expect bench.run(500).all(wave => wave.is_lit)
+
+  bench.dimmer.set_brightness(0)
+  expect bench.run(50).all(wave => wave.firings.is_empty())
+  bench.dimmer.set_brightness(1)
+  expect dropouts(bench.run(300)) == 0
+  expect_just_held(bench.run(100), led)
+}
+
+test "a floor that was saved spares the next start its blinks" {
+  var first = bench_at_lowest_setting(World { lamp: led })
+  _ = first.run(500)
+
+  var second = bench_at_lowest_setting(World { lamp: led })
+  second.dimmer.set_floor(first.dimmer.floor())
+  expect dropouts(second.run(500)) == 0
+  expect_just_held(second.run(100), led)
+}
+
+test "power cuts aren't blamed on the lamp" {
+  length = each(1, 2, 3, 4, 5, 50)
+  var bench = bench_at_lowest_setting(World { lamp: each(led, Lamp {}) })
+  _ = bench.run(500)
+  floor = bench.dimmer.floor()
+  for _ in 0..5 {
+    bench.world.has_power = false
+    _ = bench.run(length)
+    bench.world.has_power = true
+    _ = bench.run(200)
+  }
+
+  expect bench.dimmer.floor() == floor
+}
+
+test "late alarms aren't blamed on the lamp" {
+  var bench = Bench.new(World { lamp: led })
+  bench.dimmer.set_brightness(20_000)
+  _ = bench.run(200)
+  bench.world.alarm_latency = 4000
+  _ = bench.run(3000)
+  expect bench.dimmer.floor() == 0
+}
+
+test "a lamp that's changed with the light on gets a floor of its own" {
+  var bench = bench_at_lowest_setting(World { lamp: led })
+  _ = bench.run(500)
+  bench.world.lamp = none
+  _ = bench.run(200)
+  expect bench.dimmer.is_lamp_missing()
+
+  better = Lamp { to_start: 0.2, to_hold: 0.15 }
+  bench.world.lamp = better
+  _ = bench.run(700)
+  expect not bench.dimmer.is_lamp_missing()
+  expect_just_held(bench.run(500), better)
+}
