@@ -6,16 +6,15 @@
 
 pub module
 
-import ./driver/curve { Phase, firing_time, phase_of }
+import ./driver/curve { firing_time }
 import ./driver/fade { Fade }
 import ./driver/feedback { Feedback }
 import ./driver/gate { Gate }
 import ./driver/lamp { Lamp }
+import ./driver/output { Output }
 import ./driver/pll
 import ./driver/pulse { Pulse }
 import ./driver/tracker { Tracker }
-
-must not panic
 
 pub type Micros = pulse.Micros
 pub type Edge = pulse.Edge
@@ -61,18 +60,10 @@ pub type Dimmer {
   stage: Stage,
   feedback: Feedback,
 
-  // What the main loop has worked out for them.
-  level: Brightness,
-  phase: Phase,
-
-  // The main loop's own state.
+  // The main loop's, of which the interrupts read only `output`.
   fade: Fade,
-  lamp: Lamp,
-
-  // The setting, or how far a fade had got at the last `poll`.
-  pub readonly brightness: Brightness,
+  output: Output,
 }
-  claim @phase == phase_of(@level)
   claim @stage is :close_window or @tracker.rhythm() is :locked
 
 // Makes a dimmer that's off. `detector_delay` is how long after a crossing the detector's pulse
@@ -83,54 +74,49 @@ pub fn Dimmer.new(detector_delay: DetectorDelay) -> Dimmer {
     gate: Gate.new(),
     stage: :close_window,
     feedback: Feedback.new(),
-    level: 0,
-    phase: phase_of(0),
     fade: Fade.steady(0),
-    lamp: Lamp.new(0),
-    brightness: 0,
+    output: Output.new(Lamp.new(0), 0),
   }
 }
 
 // The switch fires only while this is `locked`.
 pub fn Dimmer.rhythm(self) -> Rhythm { @tracker.rhythm() }
 
+// The setting, or how far a fade had got at the last `poll`.
+pub fn Dimmer.brightness(self) -> Brightness { @output.brightness }
+
 // The lowest level that the lamp is known to hold. A lower setting, other than off, gives this one.
-pub fn Dimmer.floor(self) -> Floor { @lamp.floor }
+pub fn Dimmer.floor(self) -> Floor { @output.lamp.floor }
 
 // Restores a floor that was saved. For a new lamp, pass 0.
 pub fn Dimmer.set_floor(edit self, floor: Floor) {
-  @lamp = Lamp.new(floor)
-  @show(@brightness)
+  @output = Output.new(Lamp.new(floor), @brightness())
 }
 
 // Whether the lamp has drawn no current for about a second, even at half brightness.
-pub fn Dimmer.is_lamp_missing(self) -> Bool { @lamp.is_missing }
+pub fn Dimmer.is_lamp_missing(self) -> Bool { @output.lamp.is_missing }
 
 // Changes the brightness from the next half-wave on, and ends any fade. Off takes effect at once.
 pub fn Dimmer.set_brightness(edit self, brightness: Brightness) {
+  claim @brightness() == brightness
+
   @fade = Fade.steady(brightness)
-  @show(brightness)
+  @output = Output.new(@output.lamp, brightness)
 }
 
 // Starts a fade from the present brightness, in place of any other fade.
 pub fn Dimmer.fade_to(edit self, target: Brightness, duration_ms: u32) uses Board {
   now = Board.now()
-  @fade = Fade.new(@brightness, target, now, duration_ms)
-  @show(@fade.at(now))
+  @fade = Fade.new(@brightness(), target, now, duration_ms)
+  @output = Output.new(@output.lamp, @fade.at(now))
 }
 
 // Does the work that's kept out of the interrupts. Call it at least once in each half-wave, or
 // fades get coarser and learning slower. The switch fires on time whether it's called or not.
 pub fn Dimmer.poll(edit self) uses Board {
-  if @feedback.take_reading() is some(reading) { @lamp.learn(reading) }
-  @show(@fade.at(Board.now()))
-}
-
-fn Dimmer.show(edit self, brightness: Brightness) {
-  @brightness = brightness
-  @lamp.follow(brightness)
-  @level = @lamp.level_for(brightness)
-  @phase = phase_of(@level)
+  var lamp = @output.lamp
+  if @feedback.take_reading() is some(reading) { lamp.learn(reading) }
+  @output = Output.new(lamp, @fade.at(Board.now()))
 }
 
 // Call this when the detector's output changes, with the direction that it changed in.
@@ -144,7 +130,7 @@ pub fn Dimmer.on_pulse(edit self, edge: Edge) uses Board {
 
 // Call this when the alarm goes off. A call that comes too soon does no harm.
 pub fn Dimmer.on_alarm(edit self) uses Board {
-  claim before Board.fire() { old @rhythm() is :locked and old @level > 0 }
+  claim before Board.fire() { old @rhythm() is :locked and old @brightness() > 0 }
 
   now = Board.now()
   match @stage {
@@ -161,8 +147,8 @@ fn Dimmer.close_window(edit self, now: Micros) {
 
   if not @tracker.close_window(now) { return }
   @feedback.end_half_wave(@tracker.heard_crossing())
-  if @level > 0 and @tracker.rhythm() is :locked and @tracker.half_wave() is some(wave) {
-    @stage = :fire(Plan { at: firing_time(wave, @phase), level: @level })
+  if @output.level > 0 and @tracker.rhythm() is :locked and @tracker.half_wave() is some(wave) {
+    @stage = :fire(Plan { at: firing_time(wave, @output.phase), level: @output.level })
   }
 }
 
@@ -170,7 +156,7 @@ fn Dimmer.fire(edit self, plan: Plan, now: Micros) {
   proved require @stage is :fire(_)
 
   @stage = :close_window
-  if @level > 0 and @tracker.half_wave() is some(wave) and @gate.admit(wave, now) {
+  if @output.level > 0 and @tracker.half_wave() is some(wave) and @gate.admit(wave, now) {
     Board.fire()
     if @tracker.heard_crossing() and now <= plan.at + max_lateness {
       @stage = :sample(Plan { ..plan, at: now })

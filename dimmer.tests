@@ -97,21 +97,21 @@ test "a new fade starts from where the last had got to, and a setting ends it" {
   dimmer.fade_to(40_000, 1000)
   Board.time = 500_000
   dimmer.poll()
-  expect dimmer.brightness == 20_000
+  expect dimmer.brightness() == 20_000
 
   dimmer.fade_to(0, 1000)
   Board.time = 750_000
   dimmer.poll()
-  expect dimmer.brightness == 15_000
+  expect dimmer.brightness() == 15_000
 
   dimmer.set_brightness(7)
   Board.time = 1_000_000
   dimmer.poll()
-  expect dimmer.brightness == 7
+  expect dimmer.brightness() == 7
 }
 
 test "a fade that takes no time is a plain setting" {
   var dimmer = Dimmer.new(0)
   dimmer.fade_to(40_000, 0)
-  expect dimmer.brightness == 40_000
+  expect dimmer.brightness() == 40_000
 }

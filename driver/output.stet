@@ -1,0 +1,24 @@
+// What the main loop works out ahead of time, so that an interrupt only has to read it.
+import ./curve { Brightness, Phase, phase_of }
+import ./lamp { Lamp, max_floor }
+
+// `brightness` is the setting, and `level` is what the lamp is given for it.
+pub type Output {
+  pub readonly lamp: Lamp,
+  pub readonly brightness: Brightness,
+  pub readonly level: Brightness,
+  pub readonly phase: Phase,
+}
+  claim @phase == phase_of(@level)
+
+  // Off is off, and on is never below the setting or the floor.
+  claim if @brightness == 0 { @level == 0 } else { @level >= max(@brightness, @lamp.floor) }
+
+  // Nothing that a lamp does can take a dim setting past half brightness.
+  claim @level <= max(@brightness, max_floor)
+
+pub fn Output.new(take lamp: Lamp, brightness: Brightness) -> Output {
+  lamp.follow(brightness)
+  level = lamp.level_for(brightness)
+  Output { lamp, brightness, level, phase: phase_of(level) }
+}
