@@ -9,7 +9,7 @@ pub module
 import ./driver/curve { firing_time }
 import ./driver/fade { Fade }
 import ./driver/feedback { Feedback }
-import ./driver/gate { Gate }
+import ./driver/gate { Firing, Gate }
 import ./driver/lamp { Lamp }
 import ./driver/output { Output }
 import ./driver/pll
@@ -66,6 +66,15 @@ pub type Dimmer {
 }
   claim @stage is :close_window or @tracker.rhythm() is :locked
 
+  // Only an alarm fires the switch, and only a pulse counts as hearing from the mains.
+  claim every pub method except [on_alarm] {
+    Board.fire never called and identical(@gate, old @gate)
+  }
+
+  claim every pub method except [on_pulse] {
+    @tracker.heard_at() is none or @tracker.heard_at() == (old @tracker).heard_at()
+  }
+
 // Makes a dimmer that's off. `detector_delay` is how long after a crossing the detector's pulse
 // comes, in microseconds, as the mean of its two directions.
 pub fn Dimmer.new(detector_delay: DetectorDelay) -> Dimmer {
@@ -121,7 +130,18 @@ pub fn Dimmer.poll(edit self) uses Board {
 
 // Call this when the detector's output changes, with the direction that it changed in.
 pub fn Dimmer.on_pulse(edit self, edge: Edge) uses Board {
-  claim Board.fire never called
+  // A pulse outside the window changes nothing at all.
+  claim every Board.now() returned now {
+    if (old @tracker).expected_at() is some(expected) and (now - expected).abs() > 400 {
+      identical(self, old self) and Board.set_alarm never called
+    }
+  }
+
+  claim every Board.now() returned now {
+    @tracker.heard_at() == (old @tracker).heard_at() or @tracker.heard_at() == now
+  }
+
+  claim Board.now.calls.size == 1
 
   was_searching = @tracker.rhythm() is :searching
   @tracker.hear(Pulse { edge, at: Board.now() })
@@ -131,6 +151,22 @@ pub fn Dimmer.on_pulse(edit self, edge: Edge) uses Board {
 // Call this when the alarm goes off. A call that comes too soon does no harm.
 pub fn Dimmer.on_alarm(edit self) uses Board {
   claim before Board.fire() { old @rhythm() is :locked and old @brightness() > 0 }
+
+  // Whatever the tracker believes, the switch never fires 60 ms after the last pulse.
+  claim before Board.fire() {
+    last Board.now() returned now and (old @tracker).heard_at() is some(at) and now < at + 60_000
+  }
+
+  // Every firing is in the gate's list, which has a crossing between any two.
+  claim Board.fire.calls.size <= 1
+  claim if Board.fire never called { identical(@gate, old @gate) }
+  claim every Board.now() returned now {
+    Board.fire.calls.size == 0
+      or ((old @tracker).half_wave() is some(wave)
+        and @gate.firings == old @gate.firings + [Firing { at: now, next_crossing: wave.end }])
+  }
+
+  claim Board.now.calls.size == 1
 
   now = Board.now()
   match @stage {
@@ -178,3 +214,7 @@ fn Dimmer.set_alarm(self) {
     :sample(plan) => Board.set_alarm(plan.at + settling_time)
   }
 }
+
+// These are for the proofs in proved.stet.
+internal spec fn Dimmer.level(self) -> Brightness { @output.level }
+internal spec fn Dimmer.half_wave(self) -> pll.HalfWave? { @tracker.half_wave() }

@@ -1,14 +1,20 @@
 // Rules that need a board, or more than one call. This file is only here for its proofs.
 import cost
 import ./dimmer { Board, Brightness, DetectorDelay, Dimmer, Edge, Floor, Micros }
+import ./driver/curve { phase_of }
 
 // A board whose operations only read or write a register, so that any work is the driver's own.
-pub data Registers { time: Micros, is_lit: Bool, alarm: Int?, fired_at: Micros? }
+pub data Registers {
+  time: Micros,
+  is_lit: Bool = true,
+  alarm: Int? = none,
+  has_fired: Bool = false,
+}
 
 Registers is Board {
   fn now(self) -> Micros { @time }
   fn set_alarm(edit self, at: Int) { @alarm = at }
-  fn fire(edit self) { @fired_at = @time }
+  fn fire(edit self) { @has_fired = true }
   fn has_current(self) -> Bool { @is_lit }
 }
 
@@ -38,4 +44,38 @@ pub fn any_call(edit dimmer: Dimmer, edit board: Registers, call: Call) {
       :start_over(delay) => dimmer = Dimmer.new(delay)
     }
   }
+}
+
+// Takes twin dimmers in any state, with whatever they've learned of their lamp. The one that's then
+// set brighter asks for its next alarm, which is what times a firing, no later than the other.
+pub fn brighter_is_no_later(
+  edit dim_twin: Dimmer,
+  edit bright_twin: Dimmer,
+  dim: Brightness,
+  bright: Brightness,
+  now: Micros,
+) -> Bool {
+  proved require identical(dim_twin, bright_twin)
+  require 0 < dim <= bright
+  claim result
+
+  dim_twin.set_brightness(dim)
+  bright_twin.set_brightness(bright)
+  proof curve.brighter_has_no_later_phase(dim_twin.level(), bright_twin.level())
+
+  var dim_board = Registers { time: now }, bright_board = Registers { time: now }
+  with Board = edit dim_board { dim_twin.on_alarm() }
+  with Board = edit bright_board { bright_twin.on_alarm() }
+  proof {
+    if bright_twin.half_wave() is some(wave) {
+      curve.earlier_phase_fires_no_later(
+        wave,
+        phase_of(bright_twin.level()),
+        phase_of(dim_twin.level()),
+      )
+    }
+  }
+
+  dim_alarm = dim_board.alarm else return bright_board.alarm is none
+  bright_board.alarm is some(bright_alarm) and bright_alarm <= dim_alarm
 }

@@ -38,8 +38,29 @@ pub fn firing_time(wave: HalfWave, phase: Phase) -> Int {
   wave.start + (((wave.end - wave.start) * phase) >> phase_bits)
 }
 
-pub proof fn brighter_fires_no_later(wave: HalfWave, dim: Brightness, bright: Brightness) {
+// At a steady frequency, this holds from one half-wave to another.
+pub proof fn brighter_fires_no_later(
+  a: HalfWave,
+  dim: Brightness,
+  b: HalfWave,
+  bright: Brightness,
+) {
+  require dim <= bright, a.end - a.start == b.end - b.start
+
+  claim firing_time(b, phase_of(bright)) - b.start <= firing_time(a, phase_of(dim)) - a.start
+
+  brighter_has_no_later_phase(dim, bright)
+  earlier_phase_fires_no_later(a, phase_of(bright), phase_of(dim))
+}
+
+pub proof fn brighter_has_no_later_phase(dim: Brightness, bright: Brightness) {
   require dim <= bright
 
-  claim firing_time(wave, phase_of(bright)) <= firing_time(wave, phase_of(dim))
+  claim phase_of(bright) <= phase_of(dim)
+}
+
+pub proof fn earlier_phase_fires_no_later(wave: HalfWave, earlier: Phase, later: Phase) {
+  require earlier <= later
+
+  claim firing_time(wave, earlier) <= firing_time(wave, later)
 }

@@ -14,7 +14,7 @@ pub fn Search.new() -> Search { Search {} }
 // Returns a guess once the three pulses before this one look like a cycle of mains. The guess is of
 // the crossing after those three, so this pulse may be the one that it expects.
 pub fn Search.hear(edit self, pulse: Pulse, delay: DetectorDelay) -> Estimate? {
-  if @newest is some(newest) and (pulse.at - newest.at).abs() <= max_spike {
+  if @newest is some(newest) and pulse.at - newest.at <= max_spike {
     if pulse.edge != newest.edge { @newest = none }
     return none
   }

@@ -1,5 +1,5 @@
 // Follows the mains from the detector's pulses, and decides whether it has the rhythm.
-import ./pll { DetectorDelay, Error, Estimate, Gear, HalfWave }
+import ./pll { DetectorDelay, Error, Estimate, Gear, HalfWave, max_period }
 import ./pulse { Micros, Pulse, max_time }
 import ./search { Search }
 import ./window { Arrival, Window }
@@ -19,7 +19,19 @@ type Silence = Int where 0 <= it <= max_silence
 // `settling` is following a guess that isn't trusted yet.
 pub type Rhythm = searching | settling | locked
 
-type Track { estimate: Estimate, window: Window, trust: Trust, silence: Silence, is_locked: Bool }
+type Track {
+  estimate: Estimate,
+  window: Window,
+  trust: Trust,
+  silence: Silence,
+  is_locked: Bool,
+
+  // The time of the last pulse that came inside a window, or else of the one that ended the search.
+  heard_at: ProofOnly<Int>,
+}
+  // The estimate can only run so far ahead of that pulse.
+  claim @estimate.half_wave().end <= @heard_at + 1800 + (@silence + 1) * (max_period + 1)
+  claim @window.verdict() is :silent or @estimate.half_wave().end <= @heard_at + 1501
 
 pub type Tracker { delay: DetectorDelay, search: Search, track: Track? }
 
@@ -45,11 +57,15 @@ pub fn Tracker.half_wave(self) -> HalfWave? { (try @track).estimate.half_wave() 
 // Whether that crossing was heard, and not just estimated.
 pub fn Tracker.heard_crossing(self) -> Bool { @track is some(track) and track.silence == 0 }
 
+pub spec fn Tracker.heard_at(self) -> Int? { (try @track).heard_at }
+
 // Only notes the pulse. The estimate moves when the window closes, and all of its pulses are known.
 pub fn Tracker.hear(edit self, pulse: Pulse) {
   claim if (old self).expected_at() is some(expected) and (pulse.at - expected).abs() > 400 {
     identical(self, old self)
   }
+
+  claim @heard_at() == (old self).heard_at() or @heard_at() == pulse.at
 
   if @track is none {
     estimate = @search.hear(pulse, @delay) else return
@@ -60,11 +76,13 @@ pub fn Tracker.hear(edit self, pulse: Pulse) {
       trust: first_trust,
       silence: 0,
       is_locked: false,
+      heard_at: proof_only(pulse.at),
     }
   }
 
   if edit @track is some(track)
       and Error.of(pulse.at - track.estimate.expected_at()) is some(error) {
+    track.heard_at = proof_only(pulse.at)
     track.window.hear(Arrival { is_expected: pulse.edge == track.estimate.edge, error })
   }
 }
@@ -98,5 +116,6 @@ fn Track.next(self) -> Track? {
     trust,
     silence,
     is_locked: @is_locked or trust == full_trust,
+    heard_at: @heard_at,
   }
 }
