@@ -107,7 +107,7 @@ pub fn Dimmer.is_lamp_missing(self) -> Bool { @output.lamp.is_missing }
 
 // Changes the brightness from the next half-wave on, and ends any fade. Off takes effect at once.
 pub fn Dimmer.set_brightness(edit self, brightness: Brightness) {
-  claim @brightness() == brightness
+  claim @brightness() == brightness and @fade.from == brightness and @fade.to == brightness
 
   @fade = Fade.steady(brightness)
   @output = Output.new(@output.lamp, brightness)
@@ -115,6 +115,9 @@ pub fn Dimmer.set_brightness(edit self, brightness: Brightness) {
 
 // Starts a fade from the present brightness, in place of any other fade.
 pub fn Dimmer.fade_to(edit self, target: Brightness, duration_ms: u32) uses Board {
+  claim @fade.from == old @brightness() and @fade.to == target and @fade.duration_ms == duration_ms
+  claim last Board.now() returned start and @fade.start == start
+
   now = Board.now()
   @fade = Fade.new(@brightness(), target, now, duration_ms)
   @output = Output.new(@output.lamp, @fade.at(now))
@@ -123,6 +126,9 @@ pub fn Dimmer.fade_to(edit self, target: Brightness, duration_ms: u32) uses Boar
 // Does the work that's kept out of the interrupts. Call it at least once in each half-wave, or
 // fades get coarser and learning slower. The switch fires on time whether it's called or not.
 pub fn Dimmer.poll(edit self) uses Board {
+  claim identical(@fade, old @fade)
+  claim last Board.now() returned now and @brightness() == @fade.at(now)
+
   var lamp = @output.lamp
   if @feedback.take_reading() is some(reading) { lamp.learn(reading) }
   @output = Output.new(lamp, @fade.at(Board.now()))

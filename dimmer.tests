@@ -44,6 +44,14 @@ test "it fires at the same point after each true crossing, though the detector i
   expect Board.firings == [1_000_000 + delay, 1_010_000 + delay, 1_020_000 + delay]
 }
 
+test "it's as exact at the end of the timer's 142 years" {
+  last = pulse.max_time / 10_000 - 1
+  var dimmer = Dimmer.new(200)
+  dimmer.set_brightness(32_768)
+  for n in last - 32..last { dimmer.cross(n) }
+  expect Board.firings == [(last - 2) * 10_000 + 6081]
+}
+
 test "it doesn't fire until it has locked" {
   var dimmer = Dimmer.new(200)
   dimmer.set_brightness(32_768)

@@ -1,6 +1,6 @@
 // What the main loop works out ahead of time, so that an interrupt only has to read it.
 import ./curve { Brightness, Phase, phase_of }
-import ./lamp { Lamp, max_floor }
+import ./lamp { Lamp }
 
 // `brightness` is the setting, and `level` is what the lamp is given for it.
 pub type Output {
@@ -15,7 +15,7 @@ pub type Output {
   claim if @brightness == 0 { @level == 0 } else { @level >= max(@brightness, @lamp.floor) }
 
   // Nothing that a lamp does can take a dim setting past half brightness.
-  claim @level <= max(@brightness, max_floor)
+  claim @level <= max(@brightness, 32_768)
 
 pub fn Output.new(take lamp: Lamp, brightness: Brightness) -> Output {
   lamp.follow(brightness)
