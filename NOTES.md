@@ -12,3 +12,18 @@
 4. At a steady frequency, a brighter setting never fires later than a dimmer one.
 5. A light that's off stays off, and one that's on is never driven below the lowest level learned for its lamp.
 6. An interrupt takes a few operations, however slow the fade, and never crashes or allocates.
+
+## Other rules
+- The switch fires between 20% and 88% of the way through a half-wave, which gives 95% to 1% of full power.
+- Each direction of the detector's delay may be up to 600 us from the mean, and the mean up to 500 us either side of the crossing.
+- A supply outside about 43 to 67 Hz is no rhythm, and the light stays off.
+- Two opposite pulses within 200 us are a spike, and are ignored. Locking needs one whole cycle with no other false pulses.
+- The rhythm is also lost if more than about a third of the crossings are silent or crowded. Dense noise with no mains takes about a quarter of a second to lose it, and sometimes over half a second.
+- It follows a drift of 1 Hz a second. A much faster one loses the rhythm, which is then found again.
+- After the rhythm comes back, the light returns to its setting by itself. A fade runs on in the meantime.
+- A firing whose alarm is late still happens, unless it's within 500 us of the next crossing.
+- A lamp that's dark is boosted, up to half brightness, until it lights, and is then let down over a second or two. So for a moment it can be brighter than its setting.
+- The floor rises when the lamp goes out twice at about one level, with under 1,000 lit half-waves between. So a new lamp usually blinks twice. A loose contact that does the same is taken for a lamp that can't hold, until `set_floor(0)`.
+- The floor is at most half brightness. All settings from 1 up to the floor look the same, and those above it never change.
+- The floor never falls by itself, unless the lamp is missing for 100 half-waves with the light on. Then it's forgotten. After changing a lamp with the light off, call `set_floor(0)`.
+- Nothing is learned from a half-wave with a silent crossing at either end, or whose firing or current sample was over 200 us late.
