@@ -50,7 +50,6 @@ pub proof fn brighter_fires_no_later(
   claim firing_time(b, phase_of(bright)) - b.start <= firing_time(a, phase_of(dim)) - a.start
 
   brighter_has_no_later_phase(dim, bright)
-  earlier_phase_fires_no_later(a, phase_of(bright), phase_of(dim))
 }
 
 pub proof fn brighter_has_no_later_phase(dim: Brightness, bright: Brightness) {
