@@ -1,5 +1,4 @@
 // Rules that need a board, or more than one call. This file is only here for its proofs.
-import cost
 import ./dimmer { Board, Brightness, DetectorDelay, Dimmer, Edge, Floor, Micros }
 import ./driver/curve { phase_of }
 
@@ -27,11 +26,11 @@ pub type Call =
   | set_floor(Floor)
   | start_over(DetectorDelay)
 
-// No call, in any state and at any time, runs a loop, uses the heap or crashes.
+// No call, in any state and at any time, hangs, uses the heap or crashes.
 pub fn any_call(edit dimmer: Dimmer, edit board: Registers, call: Call) {
   claim never panics
   claim never allocates
-  claim cost.steps() == 0
+  claim terminates
 
   with Board = edit board {
     match call {

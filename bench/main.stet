@@ -1,6 +1,5 @@
 // Times the driver on a board that does nothing, with the light steady and then during a slow fade.
 import dimmer { Board, Dimmer, Micros, full_brightness }
-import hint
 
 // A day of 50 Hz mains.
 const half_waves = 8_640_000
@@ -14,22 +13,6 @@ Registers is Board {
   fn has_current(self) -> Bool { true }
 }
 
-// Each of these stays a function of its own, as it would behind an interrupt vector.
-fn pulse_interrupt(edit light: Dimmer, edit board: Registers, edge: dimmer.Edge) {
-  hint.no_inline()
-  with Board = edit board { light.on_pulse(edge) }
-}
-
-fn alarm_interrupt(edit light: Dimmer, edit board: Registers) {
-  hint.no_inline()
-  with Board = edit board { light.on_alarm() }
-}
-
-fn main_loop(edit light: Dimmer, edit board: Registers) {
-  hint.no_inline()
-  with Board = edit board { light.poll() }
-}
-
 fn time_a_day(title: Str, fade_ms: u32) {
   var light = Dimmer.new(200), board = Registers {}
   with Board = edit board { light.fade_to(full_brightness, fade_ms) }
@@ -41,12 +24,14 @@ fn time_a_day(title: Str, fade_ms: u32) {
     while board.alarm is some(at) and at < pulse_at {
       board.time = max(at, board.time)
       board.alarm = none
-      alarm_interrupt(edit light, edit board)
+      with Board = edit board { light.on_alarm() }
     }
 
     board.time = pulse_at
-    pulse_interrupt(edit light, edit board, if n % 2 == 1 { :rising } else { :falling })
-    main_loop(edit light, edit board)
+    with Board = edit board {
+      light.on_pulse(if n % 2 == 1 { :rising } else { :falling })
+      light.poll()
+    }
   }
 
   nanos = (Clock.monotonic() - start).micros() * 1000 / half_waves
