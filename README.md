@@ -66,7 +66,7 @@ Calls on one Dimmer mustn't overlap, so give both interrupts one priority, and m
 | `floor()`, `set_floor(f)` | Save and restore the lowest level that the lamp holds. For a new lamp, set 0. |
 | `is_lamp_missing()` | Says that no current flows, even at half brightness. |
 
-The handlers have no loops or divisions. On x86-64, a pulse takes about 80 instructions, and each of a half-wave's three alarms about 100 on average. Fades are worked out in `poll`, so they add nothing to those. bench/main.stet times all of a half-wave's calls at under 30 ns, fading or not.
+A half-wave takes one pulse and three alarms. On x86-64, neither handler has a loop or a division, and no path through one is over 250 instructions, apart from the Board's own. Fades are worked out in `poll`, so that holds during a fade too. test/short_interrupts.py checks it on the machine code, and prints each handler's longest path. For times on your own machine, build and run bench/main.stet, which has given 20 to 60 ns for all of a half-wave's calls.
 
 ## What's proved
 These hold for any pulses, any alarms and any readings of the timer.
@@ -76,7 +76,8 @@ These hold for any pulses, any alarms and any readings of the timer.
 - **Brighter is never later.** In half-waves of one length, a brighter level's firing time is no later. From any state, a brighter setting asks for its next alarm no later than a dimmer one that's on.
 - The switch never fires while the brightness is 0. Otherwise the level that's worked out for the lamp is never below the setting or the floor, and never above both the setting and half brightness.
 - A fade stays between its ends, never turns back, and has arrived when its time is up.
-- Neither interrupt, nor any call that changes a Dimmer, hangs, allocates or panics, given a Board that doesn't. How short they are is only measured.
+- Neither interrupt, nor any call that changes a Dimmer, hangs, allocates or panics, given a Board that doesn't.
+- A pulse makes at most two calls of the Board, and an alarm at most three. The limit on instructions is only tested, and only on x86-64.
 
 ## What's only tested
 That it does lock and does fire in every half-wave, how near the right instant it fires, and all of how it finds a lamp's floor. The tests run it against the simulator, with jitter, spikes, missing pulses, a neighboring dimmer, drift, jumps in phase, power cuts, late alarms and lamps that drop out. They also compare the loop, the table and the fades with plain versions in floating point. It hasn't been tried on real hardware. NOTES.md has the finer rules.

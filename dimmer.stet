@@ -147,7 +147,9 @@ pub fn Dimmer.on_pulse(edit self, edge: Edge) uses Board {
     @tracker.heard_at() == (old @tracker).heard_at() or @tracker.heard_at() == now
   }
 
-  claim Board.now.calls.size == 1
+  // However slow the board is, there's little to wait for.
+  claim Board.now.calls.size == 1 and Board.set_alarm.calls.size <= 1
+  claim Board.has_current never called
 
   was_searching = @tracker.rhythm() is :searching
   @tracker.hear(Pulse { edge, at: Board.now() })
@@ -172,7 +174,9 @@ pub fn Dimmer.on_alarm(edit self) uses Board {
         and @gate.firings == old @gate.firings + [Firing { at: now, next_crossing: wave.end }])
   }
 
-  claim Board.now.calls.size == 1
+  // However slow the board is, there's little to wait for.
+  claim Board.now.calls.size == 1 and Board.set_alarm.calls.size <= 1
+  claim Board.fire.calls.size + Board.has_current.calls.size <= 1
 
   now = Board.now()
   match @stage {
