@@ -75,9 +75,28 @@ pub type Dimmer {
     @tracker.heard_at() is none or @tracker.heard_at() == (old @tracker).heard_at()
   }
 
+  // The main loop can't disturb the timing, and an interrupt can't change the light.
+  claim every pub method except [on_pulse, on_alarm] {
+    identical(@tracker, old @tracker) and @stage == old @stage and Board.set_alarm never called
+  }
+
+  claim every pub method except [set_floor, set_brightness, fade_to, poll] {
+    identical(@output, old @output)
+  }
+
+  // Only `set_brightness` and `fade_to` switch the light on.
+  claim every pub method except [set_brightness, fade_to] {
+    identical(@fade, old @fade) and if (old self).is_off() { @is_off() }
+  }
+
+  // A floor is only changed by hand, or by what the lamp does.
+  claim every pub method except [set_floor, poll] { @floor() == old @floor() }
+
 // Makes a dimmer that's off. `detector_delay` is how long after a crossing the detector's pulse
 // comes, in microseconds, as the mean of its two directions.
 pub fn Dimmer.new(detector_delay: DetectorDelay) -> Dimmer {
+  claim result.is_off() and result.floor() == 0 and result.rhythm() is :searching
+
   Dimmer {
     tracker: Tracker.new(detector_delay),
     gate: Gate.new(),
@@ -97,8 +116,14 @@ pub fn Dimmer.brightness(self) -> Brightness { @output.brightness }
 // The lowest level that the lamp is known to hold. A lower setting, other than off, gives this one.
 pub fn Dimmer.floor(self) -> Floor { @output.lamp.floor }
 
-// Restores a floor that was saved. For a new lamp, pass 0.
+// Restores a floor that was saved, in place of all that was learned. For a new lamp, pass 0.
 pub fn Dimmer.set_floor(edit self, floor: Floor) {
+  claim @floor() == floor and identical(@output.lamp, Lamp.new(floor))
+  claim @brightness() == old @brightness()
+
+  // Nothing of the old floor is left to keep the light too bright.
+  claim @level() == if @brightness() == 0 { 0 } else { max(@brightness(), floor) }
+
   @output = Output.new(Lamp.new(floor), @brightness())
 }
 
@@ -117,6 +142,7 @@ pub fn Dimmer.set_brightness(edit self, brightness: Brightness) {
 pub fn Dimmer.fade_to(edit self, target: Brightness, duration_ms: u32) uses Board {
   claim @fade.from == old @brightness() and @fade.to == target and @fade.duration_ms == duration_ms
   claim last Board.now() returned start and @fade.start == start
+  claim @brightness() == if duration_ms == 0 { target } else { old @brightness() }
 
   now = Board.now()
   @fade = Fade.new(@brightness(), target, now, duration_ms)
@@ -126,8 +152,8 @@ pub fn Dimmer.fade_to(edit self, target: Brightness, duration_ms: u32) uses Boar
 // Does the work that's kept out of the interrupts. Call it at least once in each half-wave, or
 // fades get coarser and learning slower. The switch fires on time whether it's called or not.
 pub fn Dimmer.poll(edit self) uses Board {
-  claim identical(@fade, old @fade)
   claim last Board.now() returned now and @brightness() == @fade.at(now)
+  claim @floor() >= old @floor() or (@floor() == 0 and @is_lamp_missing())
 
   var lamp = @output.lamp
   if @feedback.take_reading() is some(reading) { lamp.learn(reading) }
@@ -224,6 +250,9 @@ fn Dimmer.set_alarm(self) {
     :sample(plan) => Board.set_alarm(plan.at + settling_time)
   }
 }
+
+// Whether the light was switched off, and hasn't been faded up since.
+spec fn Dimmer.is_off(self) -> Bool { @brightness() == 0 and @fade.from == 0 and @fade.to == 0 }
 
 // These are for the proofs in proved.stet.
 internal spec fn Dimmer.level(self) -> Brightness { @output.level }

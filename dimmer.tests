@@ -118,6 +118,17 @@ test "a new fade starts from where the last had got to, and a setting ends it" {
   expect dimmer.brightness() == 7
 }
 
+test "setting the floor, higher or lower, leaves a fade running" {
+  var dimmer = Dimmer.new(0)
+  dimmer.fade_to(40_000, 1000)
+  for floor in [9000, 32_768, 100, 0] {
+    dimmer.set_floor(floor)
+    Board.time += 250_000
+    dimmer.poll()
+    expect dimmer.floor() == floor and dimmer.brightness() == Board.time / 25
+  }
+}
+
 test "a fade that takes no time is a plain setting" {
   var dimmer = Dimmer.new(0)
   dimmer.fade_to(40_000, 0)

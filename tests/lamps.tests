@@ -78,6 +78,28 @@ test "a floor that was saved spares the next start its blinks" {
   expect_just_held(second.run(100), led)
 }
 
+test "clearing the floor gives a lamp that was changed in the dark its whole range" {
+  var bench = bench_at_lowest_setting(World { lamp: led })
+  _ = bench.run(500)
+  bench.dimmer.set_brightness(0)
+  bench.world.lamp = Lamp {}
+  bench.dimmer.set_floor(0)
+  expect bench.run(10).all(wave => wave.firings.is_empty())
+
+  bench.dimmer.set_brightness(1)
+  expect_just_held(bench.run(100)[1..], Lamp { to_hold: 0.12 })
+  expect bench.dimmer.floor() == 0
+}
+
+test "a floor that's too high can be lowered with the light on, and is learned again if too low" {
+  var bench = bench_at_lowest_setting(World { lamp: led })
+  bench.dimmer.set_floor(30_000)
+  _ = bench.run(100)
+  bench.dimmer.set_floor(each(0, 5000, 12_046))
+  _ = bench.run(500)
+  expect_just_held(bench.run(100), led)
+}
+
 test "power cuts aren't blamed on the lamp" {
   length = each(1, 2, 3, 4, 5, 50)
   var bench = bench_at_lowest_setting(World { lamp: each(led, Lamp {}) })
