@@ -19,7 +19,7 @@ fn main() {
 ```
 
 ## On a board
-Provide the `Board` port, and make three calls. The detector's output has to be high for one half-wave and low for the next.
+Provide the `Board` port, and make three calls. The detector's output has to be high for one half-wave and low for the next, and `has_current` has to show a lit lamp within 200 us of a firing.
 ```stet
 import home/dimmer { Board, Dimmer, Edge, Micros }
 

@@ -66,6 +66,18 @@ pub type Dimmer {
 }
   claim @stage is :close_window or @tracker.rhythm() is :locked
 
+  // A firing is planned for the instant that its level calls for.
+  claim if @stage is :fire(plan) { @due_at(plan.level) == plan.at }
+
+  // A sample follows the latest firing, and only if that was on time, after a crossing that was
+  // heard.
+  claim if @stage is :sample(plan) {
+    @fired_at() == plan.at
+      and @tracker.heard_crossing()
+      and @due_at(plan.level) is some(due)
+      and due <= plan.at <= due + 200
+  }
+
   // Only an alarm fires the switch, and only a pulse counts as hearing from the mains.
   claim every pub method except [on_alarm] {
     Board.fire never called and identical(@gate, old @gate)
@@ -87,6 +99,12 @@ pub type Dimmer {
   // Only `set_brightness` and `fade_to` switch the light on.
   claim every pub method except [set_brightness, fade_to] {
     identical(@fade, old @fade) and if (old self).is_off() { @is_off() }
+  }
+
+  // Only an alarm gives the main loop something to learn from.
+  claim every pub method except [on_alarm] {
+    @feedback.pending == old @feedback.pending
+      and (@feedback.ready is none or @feedback.ready == old @feedback.ready)
   }
 
   // A floor is only changed by hand, or by what the lamp does.
@@ -155,6 +173,10 @@ pub fn Dimmer.poll(edit self) uses Board {
   claim last Board.now() returned now and @brightness() == @fade.at(now)
   claim @floor() >= old @floor() or (@floor() == 0 and @is_lamp_missing())
 
+  // A reading counts once, so one dropout can't pass for two.
+  claim @feedback.ready is none
+  claim if old @feedback.ready?.outcome != :dropped { @floor() <= old @floor() }
+
   var lamp = @output.lamp
   if @feedback.take_reading() is some(reading) { lamp.learn(reading) }
   @output = Output.new(lamp, @fade.at(Board.now()))
@@ -200,6 +222,24 @@ pub fn Dimmer.on_alarm(edit self) uses Board {
         and @gate.firings == old @gate.firings + [Firing { at: now, next_crossing: wave.end }])
   }
 
+  // The current is read once it has settled, and never long after.
+  claim before Board.has_current() {
+    old @stage is :sample(_)
+      and last Board.now() returned now
+      and (old self).fired_at() is some(fired_at)
+      and fired_at + 200 <= now <= fired_at + 400
+  }
+
+  // A reading comes only from that, and is only passed on if the next crossing is heard too.
+  claim if Board.has_current never called {
+    @feedback.pending is none or @feedback.pending == old @feedback.pending
+  }
+
+  claim @feedback.ready == old @feedback.ready
+    or (@feedback.ready == old @feedback.pending
+      and @tracker.heard_crossing()
+      and @half_wave() != (old self).half_wave())
+
   // However slow the board is, there's little to wait for.
   claim Board.now.calls.size == 1 and Board.set_alarm.calls.size <= 1
   claim Board.fire.calls.size + Board.has_current.calls.size <= 1
@@ -225,7 +265,7 @@ fn Dimmer.close_window(edit self, now: Micros) {
 }
 
 fn Dimmer.fire(edit self, plan: Plan, now: Micros) {
-  proved require @stage is :fire(_)
+  proved require @stage == :fire(plan) and now >= plan.at
 
   @stage = :close_window
   if @output.level > 0 and @tracker.half_wave() is some(wave) and @gate.admit(wave, now) {
@@ -253,6 +293,14 @@ fn Dimmer.set_alarm(self) {
 
 // Whether the light was switched off, and hasn't been faded up since.
 spec fn Dimmer.is_off(self) -> Bool { @brightness() == 0 and @fade.from == 0 and @fade.to == 0 }
+
+// When a firing at this level belongs in the present half-wave.
+spec fn Dimmer.due_at(self, level: Brightness) -> Int? {
+  firing_time(try @half_wave(), curve.phase_of(level))
+}
+
+// When the switch last fired.
+spec fn Dimmer.fired_at(self) -> Int? { (try @gate.firings.last()).at }
 
 // These are for the proofs in proved.stet.
 internal spec fn Dimmer.level(self) -> Brightness { @output.level }

@@ -1,11 +1,16 @@
 // A board whose clock the test sets by hand.
-shared type FakeBoard { time: Micros = 0, alarm: Int? = none, firings: List<Int> = [] }
+shared type FakeBoard {
+  time: Micros = 0,
+  alarm: Int? = none,
+  firings: List<Int> = [],
+  is_lit: Bool = true,
+}
 
 FakeBoard is Board {
   fn now(self) -> Micros { @time }
   fn set_alarm(edit self, at: Int) { @alarm = at }
   fn fire(edit self) { @firings.push(@time) }
-  fn has_current(self) -> Bool { true }
+  fn has_current(self) -> Bool { @is_lit }
 }
 
 with Board = FakeBoard {}
@@ -98,6 +103,60 @@ test "after a long stall it finds that the rhythm is lost, and doesn't catch up 
   dimmer.ring_at(9_000_000)
   dimmer.run_until(10_000_000)
   expect Board.firings == [] and dimmer.rhythm() == :searching
+}
+
+// A dimmer whose lamp is dark, and which is to fire at 1_008_800.
+fn dimmer_with_dark_lamp() -> Dimmer {
+  Board.is_lit = false
+  locked_dimmer(1)
+}
+
+// Whether it has heard of the dark lamp, which it then boosts.
+fn Dimmer.has_learned(edit self) -> Bool {
+  @poll()
+  @output.level > 1
+}
+
+test "the current is sampled once, 200 us after the real firing" {
+  var dimmer = locked_dimmer(32_768)
+  fired_at = 1_006_081 + each(0, 200)
+  dimmer.ring_at(fired_at)
+  dimmer.ring_at(fired_at + 199)
+  expect Board.has_current.calls.size == 0 and Board.alarm == fired_at + 200
+  for _ in 0..2 {
+    dimmer.ring_at(fired_at + 200)
+    expect Board.has_current.calls.size == 1
+  }
+}
+
+test "nothing is learned if the firing or its sample is over 200 us late" {
+  firing_late_by = each(0, 200, 201)
+  sample_late_by = each(0, 200, 201, 450)
+  var dimmer = dimmer_with_dark_lamp()
+  dimmer.ring_at(1_008_800 + firing_late_by)
+  dimmer.ring_at(Board.time + 200 + sample_late_by)
+  dimmer.cross(101)
+  expect Board.firings == [1_008_800 + firing_late_by]
+  expect dimmer.has_learned() == (firing_late_by <= 200 and sample_late_by <= 200)
+}
+
+test "nothing is learned from a sample that's 5 ms late" {
+  Board.is_lit = false
+  var dimmer = locked_dimmer(full_brightness)
+  dimmer.ring_at(1_002_000)
+  dimmer.ring_at(1_007_200)
+  dimmer.cross(101)
+  expect Board.firings == [1_002_000] and dimmer.feedback.take_reading() is none
+}
+
+test "nothing is learned from the half-waves on either side of a silent crossing" {
+  var dimmer = dimmer_with_dark_lamp()
+  dimmer.run_until(1_011_000)
+  expect not dimmer.has_learned()
+  dimmer.cross(102)
+  expect not dimmer.has_learned()
+  dimmer.cross(103)
+  expect dimmer.has_learned() and Board.firings == [1_008_800, 1_018_800, 1_028_800]
 }
 
 test "a new fade starts from where the last had got to, and a setting ends it" {

@@ -35,6 +35,9 @@ pub data World {
   // It's none if the socket is empty.
   lamp: Lamp? = Lamp {},
 
+  // How long after a firing the board can first see the lamp's current.
+  current_delay: Size = 150,
+
   // The most that an alarm comes late by.
   alarm_latency: Size = 0,
 
@@ -207,6 +210,10 @@ type SimulatedBoard {
   latency: Int = 0,
   firings: List<Int> = [],
   is_lit: Bool = false,
+  current_delay: Size = 0,
+
+  // When the current can first be seen, if the lamp is lit.
+  current_at: Int = 0,
 
   // The latest firing that would light the lamp in this half-wave, if any would.
   last_chance: F64? = none,
@@ -219,6 +226,7 @@ fn SimulatedBoard.begin_half_wave(edit self, world: World, end: F64, length: F64
     @last_chance = end - length * needed
   }
 
+  @current_delay = world.current_delay
   @is_lit = false
   @firings.clear()
 }
@@ -226,10 +234,13 @@ fn SimulatedBoard.begin_half_wave(edit self, world: World, end: F64, length: F64
 SimulatedBoard is Board {
   fn now(self) -> Micros { @time }
   fn set_alarm(edit self, at: Int) { @alarm = max(at, @time) + @latency }
-  fn has_current(self) -> Bool { @is_lit }
+  fn has_current(self) -> Bool { @is_lit and @time >= @current_at }
 
   fn fire(edit self) {
     @firings.push(@time)
-    if @last_chance is some(latest) and F64(@time) <= latest { @is_lit = true }
+    if not @is_lit and @last_chance is some(latest) and F64(@time) <= latest {
+      @is_lit = true
+      @current_at = @time + @current_delay
+    }
   }
 }

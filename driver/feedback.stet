@@ -4,9 +4,9 @@ import ./lamp { Outcome, Reading }
 
 pub type Feedback {
   // This half-wave's reading, which isn't believed until the half-wave has ended well.
-  pending: Reading? = none,
+  pub readonly pending: Reading? = none,
   was_lit: Bool = false,
-  ready: Reading? = none,
+  pub readonly ready: Reading? = none,
 }
 
 pub fn Feedback.new() -> Feedback { Feedback {} }

@@ -54,6 +54,14 @@ test "a filament keeps the whole range" {
   expect bench.dimmer.floor() == 0
 }
 
+test "a current that takes up to 200 us to show isn't taken for a dark lamp" {
+  (current_delay, is_seen) = each((0, true), (200, true), (201, false))
+  var bench = bench_at_lowest_setting(World { current_delay, lamp: led })
+  _ = bench.run(500)
+  expect bench.dimmer.is_lamp_missing() != is_seen
+  if is_seen { expect_just_held(bench.run(100), led) }
+}
+
 test "a learned lamp fades down, and starts from off, without a blink" {
   var bench = bench_at_lowest_setting(World { lamp: led })
   _ = bench.run(500)
