@@ -107,8 +107,10 @@ pub type Dimmer {
       and (@feedback.ready is none or @feedback.ready == old @feedback.ready)
   }
 
-  // A floor is only changed by hand, or by what the lamp does.
-  claim every pub method except [set_floor, poll] { @floor() == old @floor() }
+  // A floor or a boost only comes by hand, or from what the lamp does.
+  claim every pub method except [set_floor, poll] {
+    @floor() == old @floor() and @boost() <= (old self).boost()
+  }
 
 // Makes a dimmer that's off. `detector_delay` is how long after a crossing the detector's pulse
 // comes, in microseconds, as the mean of its two directions.
@@ -176,6 +178,9 @@ pub fn Dimmer.poll(edit self) uses Board {
   // A reading counts once, so one dropout can't pass for two.
   claim @feedback.ready is none
   claim if old @feedback.ready?.outcome != :dropped { @floor() <= old @floor() }
+  claim if @boost() > (old self).boost() {
+    old @feedback.ready is some(seen) and seen.outcome != :lit
+  }
 
   var lamp = @output.lamp
   if @feedback.take_reading() is some(reading) { lamp.learn(reading) }
@@ -211,6 +216,29 @@ pub fn Dimmer.on_alarm(edit self) uses Board {
   // Whatever the tracker believes, the switch never fires 60 ms after the last pulse.
   claim before Board.fire() {
     last Board.now() returned now and (old @tracker).heard_at() is some(at) and now < at + 60_000
+  }
+
+  // Each half-wave that begins with the light on and the rhythm locked has its firing planned.
+  claim if @half_wave() != (old self).half_wave() and @rhythm() is :locked and @brightness() > 0 {
+    @stage is :fire(plan)
+      and plan.level == @level()
+      and last Board.set_alarm(at) returned _
+      and at == plan.at
+  }
+
+  // The switch never fires ahead of that plan.
+  claim before Board.fire() {
+    old @stage is :fire(plan) and last Board.now() returned now and now >= plan.at
+  }
+
+  // And it does fire then, unless it's been switched off or isn't clear of the crossings.
+  claim every Board.now() returned now {
+    if old @stage is :fire(plan)
+        and now >= plan.at
+        and @brightness() > 0
+        and (old self).is_clear_at(now) {
+      Board.fire.calls.size == 1
+    }
   }
 
   // Every firing is in the gate's list, which has a crossing between any two.
@@ -302,6 +330,18 @@ spec fn Dimmer.due_at(self, level: Brightness) -> Int? {
 // When the switch last fired.
 spec fn Dimmer.fired_at(self) -> Int? { (try @gate.firings.last()).at }
 
+// Whether this is 500 us past the half-wave that last fired, and 500 us short of the next crossing.
+spec fn Dimmer.is_clear_at(self, now: Int) -> Bool {
+  spent_until = @gate.firings.last()?.next_crossing else 0
+  @half_wave() is some(wave) and spent_until + 500 <= now <= wave.end - 500
+}
+
 // These are for the proofs in proved.stet.
 internal spec fn Dimmer.level(self) -> Brightness { @output.level }
+internal spec fn Dimmer.boost(self) -> Floor { @output.lamp.boost }
 internal spec fn Dimmer.half_wave(self) -> pll.HalfWave? { @tracker.half_wave() }
+
+// Whether both have the same idea of the mains, and are waiting for its next crossing.
+internal spec fn Dimmer.is_in_step_with(self, other: Dimmer) -> Bool {
+  identical(@tracker, other.tracker) and @stage is :close_window and other.stage is :close_window
+}

@@ -78,3 +78,40 @@ pub fn brighter_is_no_later(
   dim_alarm = dim_board.alarm else return bright_board.alarm is none
   bright_board.alarm is some(bright_alarm) and bright_alarm <= dim_alarm
 }
+
+// Takes two dimmers that are in step, whatever their fades and lamps have done, through the start
+// of a half-wave. The brighter one really fires no later, unless the other's floor or boost is
+// higher than all that it's given. That's where the rule stops.
+pub fn brighter_fires_first(
+  edit dim: Dimmer,
+  edit bright: Dimmer,
+  now: Micros,
+  latency: u32,
+) -> Bool {
+  proved require dim.is_in_step_with(bright)
+  proved require dim.brightness() <= bright.brightness()
+  proved require max(dim.floor(), dim.boost()) <= bright.level()
+  claim result
+
+  proof curve.brighter_has_no_later_phase(dim.level(), bright.level())
+
+  var dim_board = Registers { time: now }, bright_board = Registers { time: now }
+  with Board = edit dim_board { dim.on_alarm() }
+  with Board = edit bright_board { bright.on_alarm() }
+  proof {
+    if bright.half_wave() is some(wave) {
+      curve.earlier_phase_fires_no_later(wave, phase_of(bright.level()), phase_of(dim.level()))
+    }
+  }
+
+  ring(edit dim, edit dim_board, latency)
+  ring(edit bright, edit bright_board, latency)
+  not (dim_board.has_fired and bright_board.has_fired) or bright_board.time <= dim_board.time
+}
+
+// Rings the alarm that the dimmer has asked for, `latency` late.
+fn ring(edit dimmer: Dimmer, edit board: Registers, latency: u32) {
+  due = board.alarm else return
+  board.time = Micros.of(max(due, board.time) + latency) else return
+  with Board = edit board { dimmer.on_alarm() }
+}

@@ -11,6 +11,7 @@ pub data Firing { at: Int, next_crossing: Int }
 
 pub type Gate { spent_until: Int, pub readonly firings: ProofOnly<List<Firing>> }
   claim every firing in @firings { firing.next_crossing <= @spent_until }
+  claim @spent_until == (@firings.last()?.next_crossing else 0)
 
   // Between any two firings lies a crossing, at least 500 microseconds from both.
   claim every later in 0..@firings.size {

@@ -34,7 +34,7 @@ type Dropout { level: Floor, lit_since: Int } where 0 <= lit_since < memory
 pub type Lamp {
   pub readonly floor: Floor,
   pub readonly is_missing: Bool = false,
-  boost: Floor = 0,
+  pub readonly boost: Floor = 0,
   last_dropout: Dropout? = none,
 
   // The number of readings in a row that have gone against `is_missing`.
@@ -61,6 +61,11 @@ pub fn Lamp.learn(edit self, reading: Reading) {
 
   // What has been learned is only forgotten with its lamp.
   claim if @floor < old @floor { @is_missing }
+
+  // A lamp is only boosted for being dark, and is let down in each half-wave that it's lit.
+  claim if reading.outcome is :lit {
+    @boost == if old @is_missing { old @boost } else { max(old @boost - 128, 0) }
+  }
 
   match reading.outcome {
     :lit => @note_lit()

@@ -11,8 +11,8 @@ pub type Output {
 }
   claim @phase == phase_of(@level)
 
-  // Off is off, and on is never below the setting or the floor.
-  claim if @brightness == 0 { @level == 0 } else { @level >= max(@brightness, @lamp.floor) }
+  // Off is off, and on is the highest of the setting, the floor and the boost.
+  claim @level == if @brightness == 0 { 0 } else { max(@brightness, max(@lamp.floor, @lamp.boost)) }
 
   // Nothing that a lamp does can take a dim setting past half brightness.
   claim @level <= max(@brightness, 32_768)
