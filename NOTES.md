@@ -1,12 +1,12 @@
 # Notes
 
 ## Open questions about the spec
-- **When is the rhythm lost?** The spec doesn't say. Stopping at the first missing pulse would make the lamp blink, so the dimmer fires on its estimate through four silent crossings and stops at the fifth. If the mains jumps in phase, those four firings are mistimed, and a half-wave that the jump stretches can get two. Is that the right trade?
+- **When is the rhythm lost?** The spec doesn't say. Stopping at the first missing pulse would make the lamp blink, so the dimmer fires on its estimate through four silent crossings and stops at the fifth. If the mains jumps in phase, those firings are mistimed, and a true half-wave can get more than one, as rule 1 says. Until a pulse comes, nothing tells such a jump from a missed pulse. Is that the right trade?
 - **Is "each lamp" one lamp at a time?** It's taken so, since the spec gives the dimmer one switch. A board with several switches uses a Dimmer for each.
 - **Who knows the detector's mean delay?** The pulses show how lopsided the delay is, and that part is learned. Nothing in them shows the part that both directions share, so the caller gives it.
 
 ## Rules that must always hold
-1. The switch fires at most once in a half-wave.
+1. The switch fires at most once in a half-wave, as the dimmer estimates it. That's once in a true half-wave too, while the estimate is within 500 us of the true crossings. Only a jump of over 400 us in phase, or a sudden change of frequency, may put more in one, and only until the rhythm is lost.
 2. The switch never fires while the rhythm is lost.
 3. A pulse outside the expected window doesn't move the estimate.
 4. At a steady frequency, a brighter setting never fires later than a dimmer one.

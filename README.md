@@ -70,7 +70,7 @@ A half-wave takes one pulse and three alarms. On x86-64, neither handler has a l
 
 ## What's proved
 These hold for any pulses, any alarms and any readings of the timer.
-- **At most one firing in a half-wave.** Between any two firings lies an estimated crossing, at least 500 us from both. That the estimate is so close to the true crossing is only tested.
+- **At most one firing in a half-wave.** Between any two firings lies an estimated crossing, at least 500 us from both. So it holds of true half-waves while the estimate is within 500 us of the true crossings, which is only tested, and isn't so after a jump in phase (see below).
 - **No firing without the rhythm.** The switch fires only while the rhythm is locked, and never 60 ms or more after the last pulse. That noise alone can't make or keep a lock is only tested.
 - **Stray pulses do nothing.** Once there's an estimate, a pulse more than 400 us from its expected time changes nothing at all.
 - **Brighter is never later.** In half-waves of one length, a brighter level's firing time is no later. From any state, a brighter setting asks for its next alarm no later than a dimmer one that's on.
@@ -78,6 +78,12 @@ These hold for any pulses, any alarms and any readings of the timer.
 - A fade stays between its ends, never turns back, and has arrived when its time is up.
 - Neither interrupt, nor any call that changes a Dimmer, hangs, allocates or panics, given a Board that doesn't.
 - A pulse makes at most two calls of the Board, and an alarm at most three. The limit on instructions is only tested, and only on x86-64.
+
+## Where the rules stop
+**A jump in phase can put several firings in a true half-wave.** The dimmer fires on its estimate through four silent crossings, so that a missed pulse doesn't blink the lamp, and a jump of over 400 us looks the same.
+- A half-wave that's stretched gets a firing for each one that it stands in for, up to five. At 50 Hz and full brightness, it gets two once it's over 12 ms long, and at the lowest setting, 18.8 ms.
+- One of the next four half-waves can get two, if the light is brightened just then or the frequency has dropped.
+- After those, the rule holds again. Noise that passes for crossings can put that off, for as long as it keeps the lock.
 
 ## What's only tested
 That it does lock and does fire in every half-wave, how near the right instant it fires, and all of how it finds a lamp's floor. The tests run it against the simulator, with jitter, spikes, missing pulses, a neighboring dimmer, drift, jumps in phase, power cuts, late alarms and lamps that drop out. They also compare the loop, the table and the fades with plain versions in floating point. It hasn't been tried on real hardware. NOTES.md has the finer rules.

@@ -24,6 +24,18 @@ fn expect_steady(half_waves: [HalfWave], tolerance: F64) {
 
 fn is_dark(half_waves: [HalfWave]) -> Bool { half_waves.all(wave => wave.firings.is_empty()) }
 
+fn fire_at_most_once(half_waves: [HalfWave]) -> Bool {
+  half_waves.all(wave => wave.firings.size <= 1)
+}
+
+// Runs one half-wave of this length, which shifts the phase of all those that follow.
+fn jump(edit bench: Bench, length: F64) -> HalfWave {
+  usual = replace(edit bench.world.hertz, 500_000.0 / length)
+  wave = bench.run(1)[0]
+  bench.world.hertz = usual
+  wave
+}
+
 test "it fires on time at any mains frequency, however lopsided the detector" {
   hertz = each(45.0, 50.0, 57.3, 60.0, 65.0)
   skew = each(-550, 0, 550)
@@ -87,18 +99,68 @@ test "it never fires on a supply that's out of range" {
 
 test "after a jump in phase it stops, and then finds the new phase" {
   var bench = running_bench(World {})
-  bench.world.hertz = each(26.0, 33.0, 45.0, 56.0, 100.0, 400.0)
-  _ = bench.run(1)
-  bench.world.hertz = 50.0
+  (hertz, firings) = each((26.0, 2), (33.0, 1), (45.0, 1), (56.0, 1), (100.0, 0), (400.0, 0))
+  expect jump(edit bench, 500_000.0 / hertz).firings.size == firings
   after = bench.run(150)
-  expect is_dark(after[5..25])
+  expect fire_at_most_once(after[..5]) and is_dark(after[5..25])
   expect_steady(after[50..], 40.0)
 }
 
-test "it follows a switch from 50 Hz to 60 Hz" {
+// Until a pulse comes, a stretched half-wave looks just like a missed pulse. So this is where "at
+// most once in a half-wave" stops, as README.md says.
+test "a stretched half-wave gets a firing for each one that it stands in for, up to five" {
+  (brightness, delay) = each((1, 8800), (half_brightness, 6081), (full_brightness, 2000))
+  var steady = running_bench(World { jitter: 0 })
+  steady.dimmer.set_brightness(brightness)
+  for length in 250..70_000 by 250 {
+    var bench = copy steady
+    due = List.filled_by(5, n => F64(n * 10_000 + delay)).filter(at => at < F64(length))
+    expect jump(edit bench, F64(length)).firings.map(at => at.round()) == due
+    expect fire_at_most_once(bench.run(50))
+  }
+}
+
+test "brightening just after a jump can put two mistimed firings in one half-wave" {
   var bench = running_bench(World {})
-  bench.world.hertz = 60.0
-  expect_steady(bench.run(150)[50..], 40.0)
+  bench.dimmer.set_brightness(1)
+  _ = jump(edit bench, 5000.0)
+  bench.dimmer.set_brightness(full_brightness)
+  expect bench.run(6).map(wave => wave.firings.size) == [2, 1, 1, 1, 0, 0]
+}
+
+// Jumps between the dimmest and the brightest setting, which brings firings closest together.
+fn flicker(edit bench: Bench, count: Size) -> List<HalfWave> {
+  List.filled_by(count, n => {
+    bench.dimmer.set_brightness(if n % 2 == 0 { 1 } else { full_brightness })
+    bench.run(1)[0]
+  })
+}
+
+test "whatever the settings, no half-wave fires twice from the fifth after a jump" {
+  steady = running_bench(World {})
+  lead_in = each(1, 2)
+  for length in 100..70_000 by 100 {
+    var bench = copy steady
+    _ = flicker(edit bench, lead_in)
+    _ = jump(edit bench, F64(length))
+    expect fire_at_most_once(flicker(edit bench, 50)[4..])
+  }
+}
+
+test "a jump of up to 400 us fires no half-wave twice, whatever the settings and the alarms" {
+  var bench = running_bench(World { hertz: each(45.0, 65.0) }, each(0..3))
+  bench.world.alarm_latency = each(0, 1000)
+  expect jump(edit bench, 500_000.0 / bench.world.hertz + each(-400.0, 400.0)).firings.size == 1
+  expect fire_at_most_once(flicker(edit bench, 100))
+}
+
+test "it follows a switch between 50 Hz and 60 Hz" {
+  (from, to) = each((50.0, 60.0), (60.0, 50.0))
+  var bench = running_bench(World { hertz: from })
+  bench.world.hertz = to
+  after = bench.run(150)
+  expect fire_at_most_once(after[5..])
+  expect_steady(after[50..], 40.0)
 }
 
 type Hertz = Int where 45 <= it <= 65
