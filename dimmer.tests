@@ -92,6 +92,17 @@ test "alarms that nobody asked for change nothing" {
   expect Board.firings == [1_006_081]
 }
 
+test "an alarm that comes too soon doesn't close the window on a late pulse" {
+  var dimmer = locked_dimmer(32_768)
+  dimmer.run_until(1_010_000)
+  dimmer.ring_at(1_010_900)
+  dimmer.on_pulse(:rising)
+  dimmer.run_until(1_020_000)
+
+  // The pulse is 400 us late, which moves the crossing by 50 us, and adds 6 us to the half-wave.
+  expect Board.firings == [1_006_081, 1_016_134]
+}
+
 test "an alarm that comes too late for its half-wave doesn't fire" {
   var dimmer = locked_dimmer(32_768)
   dimmer.ring_at(each(1_009_501, 1_010_200, 9_000_000))

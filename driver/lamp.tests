@@ -21,6 +21,15 @@ test "two dropouts teach a floor only if they're at about the same level" {
   expect lamp.floor == floor
 }
 
+test "each rise of the floor takes two more dropouts" {
+  var lamp = Lamp.new(0)
+  lamp.see(:dropped, 5000, times: 2)
+  lamp.see(:dropped, 6024)
+  expect lamp.floor == 6024
+  lamp.see(:dropped, 6024)
+  expect lamp.floor == 7048
+}
+
 test "a dropout is forgotten after a thousand lit half-waves" {
   (lit, floor) = each((999, 6024), (1000, 0))
   var lamp = Lamp.new(0)

@@ -14,6 +14,9 @@ pub type Output {
   // Off is off, and on is the highest of the setting, the floor and the boost.
   claim @level == if @brightness == 0 { 0 } else { max(@brightness, max(@lamp.floor, @lamp.boost)) }
 
+  // A boost doesn't outlast switching off, or a setting that's as bright.
+  claim @lamp.boost == 0 or 0 < @brightness < @lamp.boost
+
   // Nothing that a lamp does can take a dim setting past half brightness.
   claim @level <= max(@brightness, 32_768)
 

@@ -92,6 +92,9 @@ pub fn Tracker.close_window(edit self, now: Micros) -> Bool {
   claim result == ((old self).window_closes_at() is some(closes_at) and now >= closes_at)
   claim result or identical(self, old self)
 
+  // The window stays open for every pulse that `hear` would take, and no longer.
+  claim result == ((old self).expected_at() is some(expected) and now > expected + 400)
+
   track = @track else return false
   if now < track.estimate.window_closes_at() { return false }
   @track = track.next()

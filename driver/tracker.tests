@@ -42,6 +42,15 @@ test "it keeps time through four silent crossings, and gives up at the fifth" {
   expect tracker.rhythm() == :searching and tracker.half_wave() is none
 }
 
+test "once the rhythm is lost, nothing that it heard before counts toward the next lock" {
+  var tracker = locked_tracker()
+  for n in 101..=105 { tracker.cross(n, []) }
+  for n in 1..=31 {
+    tracker.cross(105 + n, [true_pulse(105 + n)])
+    expect tracker.rhythm() == if n < 4 { :searching } else if n < 31 { :settling } else { :locked }
+  }
+}
+
 test "a pulse moves the estimate by an eighth of its error, but only inside the window" {
   (late_by, moved_by) = each((-401, 0), (-400, -50), (80, 10), (400, 50), (401, 0))
   var tracker = locked_tracker()

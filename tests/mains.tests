@@ -44,6 +44,18 @@ test "it fires on time at any mains frequency, however lopsided the detector" {
   expect_steady(bench.run(300), 3.0)
 }
 
+test "it fires on time at both ends of its range, with the earliest and the slowest detectors" {
+  (delay, skew) = (each(-500, 500), each(-590, 590))
+  (brightness, phase) = each((1, 0.88), (full_brightness, 0.2))
+  hertz = each(45.0, 65.0)
+  world = World { hertz, rising_delay: delay + skew, falling_delay: delay - skew, jitter: 0 }
+  var bench = Bench.new(world, delay)
+  bench.dimmer.set_brightness(brightness)
+  for wave in bench.run(200)[35..] {
+    expect wave.firings.size == 1 and (wave.firings[0] - phase * wave.length).abs() <= 3.0
+  }
+}
+
 test "less than the detector's jitter reaches the lamp" {
   var bench = running_bench(World { jitter: 100 }, each(0..5))
   expect_steady(bench.run(3000), 100.0)
