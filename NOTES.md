@@ -2,6 +2,7 @@
 
 ## Open questions about the spec
 - **When is the rhythm lost?** The spec doesn't say. Stopping at the first missing pulse would make the lamp blink, so the dimmer fires on its estimate through four silent crossings and stops at the fifth. If the mains jumps in phase, those firings are mistimed, and a true half-wave can get more than one, as rule 1 says. Until a pulse comes, nothing tells such a jump from a missed pulse. Is that the right trade?
+- **May a lamp's needs come before "brighter is never later"?** A lamp that's dark has to be given more than its setting in order to start, and perhaps more than a brighter setting gives one that's already lit. No dimmer can do that and keep the rule in every half-wave. This one lights the lamp, and rule 4 has the exception.
 - **Is "each lamp" one lamp at a time?** It's taken so, since the spec gives the dimmer one switch. A board with several switches uses a Dimmer for each.
 - **Who knows the detector's mean delay?** The pulses show how lopsided the delay is, and that part is learned. Nothing in them shows the part that both directions share, so the caller gives it.
 
@@ -9,9 +10,9 @@
 1. The switch fires at most once in a half-wave, as the dimmer estimates it. That's once in a true half-wave too, while the estimate is within 500 us of the true crossings. Only a jump of over 400 us in phase, or a sudden change of frequency, may put more in one, and only until the rhythm is lost.
 2. The switch never fires while the rhythm is lost.
 3. A pulse outside the expected window doesn't move the estimate.
-4. At a steady frequency, a brighter setting never fires later than a dimmer one.
-5. A light that's off stays off, and one that's on is never driven below the lowest level learned for its lamp.
-6. An interrupt takes a few operations, however slow the fade, and never crashes or allocates.
+4. At a steady frequency, a brighter setting never fires later than a dimmer one. The one exception is while the dimmer one's lamp is held above the brighter one's level, by a boost or by a higher floor.
+5. A light that's off stays off, and one that's on is never driven below the lowest level learned for its lamp. A new floor counts from the next half-wave, as a new setting does.
+6. An interrupt takes a few operations (at most 250 instructions on x86-64), however slow the fade, and never crashes or allocates.
 
 ## Other rules
 - The switch fires between 20% and 88% of the way through a half-wave, which gives 95% to 1% of full power.
@@ -26,4 +27,5 @@
 - The floor rises when the lamp goes out twice at about one level, with under 1,000 lit half-waves between. So a new lamp usually blinks twice. A loose contact that does the same is taken for a lamp that can't hold, until `set_floor(0)`.
 - The floor is at most half brightness. All settings from 1 up to the floor look the same, and those above it never change.
 - The floor never falls by itself, unless the lamp is missing for 100 half-waves with the light on. Then it's forgotten. After changing a lamp with the light off, call `set_floor(0)`.
+- The current is sampled once in a half-wave, 200 us after the firing.
 - Nothing is learned from a half-wave with a silent crossing at either end, or whose firing or current sample was over 200 us late.

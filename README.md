@@ -73,11 +73,15 @@ These hold for any pulses, any alarms and any readings of the timer.
 - **At most one firing in a half-wave.** Between any two firings lies an estimated crossing, at least 500 us from both. So it holds of true half-waves while the estimate is within 500 us of the true crossings, which is only tested, and isn't so after a jump in phase (see below).
 - **No firing without the rhythm.** The switch fires only while the rhythm is locked, and never 60 ms or more after the last pulse. That noise alone can't make or keep a lock is only tested.
 - **Stray pulses do nothing.** Once there's an estimate, a pulse more than 400 us from its expected time changes nothing at all.
-- **Brighter is never later.** In half-waves of one length, a brighter level's firing time is no later. From any state, a brighter setting asks for its next alarm no later than a dimmer one that's on.
-- The switch never fires while the brightness is 0. Otherwise the level that's worked out for the lamp is never below the setting or the floor, and never above both the setting and half brightness.
+- **Brighter is never later,** but for a floor or a boost (see below). Take two dimmers that begin a half-wave with the same estimate, and whose alarms are equally late. If both fire, the one that's set brighter fires no later, whatever fades are under way. That two dimmers on one mains do keep the same estimate is only tested. And in estimated half-waves of one length, a higher level's firing time is no later.
+- **It fires when its level says.** Each half-wave that begins locked and on gets an alarm at its level's firing time. The switch never fires before that, and does fire when the alarm comes, unless it's been switched off or isn't 500 us clear of the crossings.
+- **Off stays off.** The switch never fires while the brightness is 0. After `set_brightness(0)`, only `set_brightness` or `fade_to` can change that.
+- **On keeps to the floor.** The level is the highest of the setting, the floor and the boost, and neither of those last two is over half brightness. A firing that's already planned keeps its time, so a new level counts from the next half-wave.
+- **`set_floor` replaces the floor,** with a higher or a lower one, and ends any boost. Otherwise the floor rises only for a dropout, and falls only when the lamp is missing.
+- **The current is read 200 to 400 us after a firing,** and only if that firing was at most 200 us late. A reading is learned from at most once, and only if the tracker heard the crossings at both ends of its half-wave. Telling a heard crossing from a silent one is only tested.
 - A fade stays between its ends, never turns back, and has arrived when its time is up.
 - Neither interrupt, nor any call that changes a Dimmer, hangs, allocates or panics, given a Board that doesn't.
-- A pulse makes at most two calls of the Board, and an alarm at most three. The limit on instructions is only tested, and only on x86-64.
+- A pulse makes at most two calls of the Board, and an alarm at most three. The limit of 250 instructions is only tested, and only on x86-64.
 
 ## Where the rules stop
 **A jump in phase can put several firings in a true half-wave.** The dimmer fires on its estimate through four silent crossings, so that a missed pulse doesn't blink the lamp, and a jump of over 400 us looks the same.
@@ -85,5 +89,9 @@ These hold for any pulses, any alarms and any readings of the timer.
 - One of the next four half-waves can get two, if the light is brightened just then or the frequency has dropped.
 - After those, the rule holds again. Noise that passes for crossings can put that off, for as long as it keeps the lock.
 
+**A floor or a boost can put a dimmer setting ahead of a brighter one.** Both raise a lamp above its setting to keep it lit. The brighter setting fires later only while the dimmer one's floor or boost is higher than the brighter one's own level. So the rule always holds from half brightness up, and for lamps that have the same floor and no boost.
+- A boost comes only from a half-wave in which the lamp was dark. It's gone after at most 256 readings of a lit lamp, or 100 more if the lamp was missing. Take two lamps that need 0.3 of a half-wave to start and 0.22 to hold, each with a floor of 12046, on 50 Hz. If they're switched on at 1 and at 15000, the first lights later and is let down later. So the brighter one fires later in 50 half-waves, by up to 71 us. While a boost is let down, one dimmer's firing can also get later during a fade up.
+- A floor lasts. With such lamps and no saved floor, a dimmer at 1 learns one just over 12000. Another at 11500 never drops out, learns nothing, and goes on firing a little later.
+
 ## What's only tested
-That it does lock and does fire in every half-wave, how near the right instant it fires, and all of how it finds a lamp's floor. The tests run it against the simulator, with jitter, spikes, missing pulses, a neighboring dimmer, drift, jumps in phase, power cuts, late alarms and lamps that drop out. They also compare the loop, the table and the fades with plain versions in floating point. It hasn't been tried on real hardware. NOTES.md has the finer rules.
+That it does lock and stay locked, how near the right instant it fires, how short the interrupts are, and that the floor it finds is the right one for the lamp. The tests run it against the simulator, with jitter, spikes, missing pulses, a neighboring dimmer, drift, jumps in phase, power cuts, late alarms, fades, slow currents and lamps that drop out. They also compare the loop, the table and the fades with plain versions in floating point. It hasn't been tried on real hardware. NOTES.md has the finer rules.
