@@ -90,7 +90,7 @@ These hold for any pulses, any alarms and any readings of the timer.
 - After those, the rule holds again. Noise that passes for crossings can put that off, for as long as it keeps the lock.
 
 **A floor or a boost can put a dimmer setting ahead of a brighter one.** Both raise a lamp above its setting to keep it lit. The brighter setting fires later only while the dimmer one's floor or boost is higher than the brighter one's own level. So the rule always holds from half brightness up, and for lamps that have the same floor and no boost.
-- A boost comes only from a half-wave in which the lamp was dark. It's gone after at most 256 readings of a lit lamp, or 100 more if the lamp was missing. Take two lamps that need 0.3 of a half-wave to start and 0.22 to hold, each with a floor of 12046, on 50 Hz. If they're switched on at 1 and at 15000, the first lights later and is let down later. So the brighter one fires later in 50 half-waves, by up to 71 us. While a boost is let down, one dimmer's firing can also get later during a fade up.
+- A boost comes only from a half-wave in which the lamp was dark. It's gone after at most 256 readings in a row of a lit lamp, or 100 more if the lamp was missing. Take two lamps that need 0.3 of a half-wave to start and 0.22 to hold, each with a floor of 12046, on 50 Hz. If they're switched on at 1 and at 15000, the first lights later and is let down later. So the brighter one fires later in 50 half-waves, by up to 71 us. While a boost is let down, one dimmer's firing can also get later during a fade up.
 - A floor lasts. With such lamps and no saved floor, a dimmer at 1 learns one just over 12000. Another at 11500 never drops out, learns nothing, and goes on firing a little later.
 
 ## What's only tested

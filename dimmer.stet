@@ -89,7 +89,7 @@ pub type Dimmer {
 
   // The main loop can't disturb the timing, and an interrupt can't change the light.
   claim every pub method except [on_pulse, on_alarm] {
-    identical(@tracker, old @tracker) and @stage == old @stage and Board.set_alarm never called
+    identical(@tracker, old @tracker) and Board.set_alarm never called
   }
 
   claim every pub method except [set_floor, set_brightness, fade_to, poll] {
@@ -101,9 +101,11 @@ pub type Dimmer {
     identical(@fade, old @fade) and if (old self).is_off() { @is_off() }
   }
 
-  // Only an alarm gives the main loop something to learn from.
+  // Only an alarm changes the plan, reads the current or passes on a reading.
   claim every pub method except [on_alarm] {
-    @feedback.pending == old @feedback.pending
+    @stage == old @stage
+      and Board.has_current never called
+      and @feedback.pending == old @feedback.pending
       and (@feedback.ready is none or @feedback.ready == old @feedback.ready)
   }
 
@@ -176,7 +178,8 @@ pub fn Dimmer.poll(edit self) uses Board {
   claim @floor() >= old @floor() or (@floor() == 0 and @is_lamp_missing())
 
   // A reading counts once, so one dropout can't pass for two.
-  claim @feedback.ready is none
+  claim @feedback.ready is none and Lamp.learn.calls.size <= 1
+  claim before Lamp.learn(_, reading) { old @feedback.ready == reading }
   claim if old @feedback.ready?.outcome != :dropped { @floor() <= old @floor() }
   claim if @boost() > (old self).boost() {
     old @feedback.ready is some(seen) and seen.outcome != :lit
@@ -202,7 +205,9 @@ pub fn Dimmer.on_pulse(edit self, edge: Edge) uses Board {
 
   // However slow the board is, there's little to wait for.
   claim Board.now.calls.size == 1 and Board.set_alarm.calls.size <= 1
-  claim Board.has_current never called
+
+  // A pulse can't replace an alarm that's been asked for.
+  claim old @rhythm() is :searching or Board.set_alarm never called
 
   was_searching = @tracker.rhythm() is :searching
   @tracker.hear(Pulse { edge, at: Board.now() })
@@ -218,20 +223,24 @@ pub fn Dimmer.on_alarm(edit self) uses Board {
     last Board.now() returned now and (old @tracker).heard_at() is some(at) and now < at + 60_000
   }
 
-  // Each half-wave that begins with the light on and the rhythm locked has its firing planned.
+  // Each half-wave that begins with the light on and the rhythm locked has its firing planned, and
+  // an alarm set for it.
   claim if @half_wave() != (old self).half_wave() and @rhythm() is :locked and @brightness() > 0 {
-    @stage is :fire(plan)
-      and plan.level == @level()
-      and last Board.set_alarm(at) returned _
-      and at == plan.at
+    @stage is :fire(plan) and plan.level == @level()
   }
 
-  // The switch never fires ahead of that plan.
+  claim if @stage is :fire(plan) { last Board.set_alarm(at) returned _ and at == plan.at }
+
+  // Until its time comes, the plan is kept and the switch doesn't fire.
+  claim every Board.now() returned now {
+    if old @stage is :fire(plan) and now < plan.at { identical(self, old self) }
+  }
+
   claim before Board.fire() {
     old @stage is :fire(plan) and last Board.now() returned now and now >= plan.at
   }
 
-  // And it does fire then, unless it's been switched off or isn't clear of the crossings.
+  // It does fire then, unless it's been switched off or isn't clear of the crossings.
   claim every Board.now() returned now {
     if old @stage is :fire(plan)
         and now >= plan.at
@@ -263,6 +272,7 @@ pub fn Dimmer.on_alarm(edit self) uses Board {
     @feedback.pending is none or @feedback.pending == old @feedback.pending
   }
 
+  claim @half_wave() == (old self).half_wave() or @feedback.pending is none
   claim @feedback.ready == old @feedback.ready
     or (@feedback.ready == old @feedback.pending
       and @tracker.heard_crossing()
