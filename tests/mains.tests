@@ -56,6 +56,14 @@ test "it fires on time at both ends of its range, with the earliest and the slow
   }
 }
 
+test "jitter doesn't lose the rhythm of a detector that's as lopsided as it may be" {
+  skew = each(-600, -590, 590, 600)
+  jitter = each(0, 20, 100)
+  world = World { hertz: 60.0, rising_delay: 200 + skew, falling_delay: 200 - skew, jitter }
+  var bench = running_bench(world)
+  expect_steady(bench.run(1000), 100.0)
+}
+
 test "less than the detector's jitter reaches the lamp" {
   var bench = running_bench(World { jitter: 100 }, each(0..5))
   expect_steady(bench.run(3000), 100.0)
