@@ -95,6 +95,14 @@ pub fn Tracker.close_window(edit self, now: Micros) -> Bool {
   // The window stays open for every pulse that `hear` would take, and no longer.
   claim result == ((old self).expected_at() is some(expected) and now > expected + 400)
 
+  // A clear crossing never loses a rhythm of 45 to 65 Hz, whatever the detector is like.
+  claim if old @track is some(track)
+      and track.window.verdict() is :clear(_)
+      and (old self).half_wave() is some(wave)
+      and 7692 <= wave.end - wave.start <= 11_112 {
+    @rhythm() is not :searching and (old @rhythm() is :settling or @rhythm() is :locked)
+  }
+
   track = @track else return false
   if now < track.estimate.window_closes_at() { return false }
   @track = track.next()
