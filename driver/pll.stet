@@ -79,7 +79,9 @@ pub fn Estimate.next(self, error: Error, gear: Gear) -> Estimate? {
   require @expected_at() <= max_time
 
   period = try FinePeriod.of(@period + error * gear.period_gain)
-  skew = try FineSkew.of(@skew + error * gear.skew_gain)
+
+  // Jitter can push the skew past its limit, which says nothing against the rhythm.
+  skew = (@skew + error * gear.skew_gain).clamp(-max_skew * scale, max_skew * scale)
   crossing = @crossing + error * gear.crossing_gain + period
   Estimate { crossing, period, skew: -skew, delay: @delay, edge: @edge.opposite() }
 }
