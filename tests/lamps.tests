@@ -1,5 +1,5 @@
 // Runs the whole dimmer with simulated lamps, and judges it by whether they stay lit.
-import dimmer { full_brightness }
+import dimmer { Brightness, full_brightness }
 import ../simulator { Bench, HalfWave, Lamp, World }
 
 const led = Lamp { to_start: 0.3, to_hold: 0.22 }
@@ -74,6 +74,21 @@ test "a learned lamp fades down, and starts from off, without a blink" {
   bench.dimmer.set_brightness(1)
   expect dropouts(bench.run(300)) == 0
   expect_just_held(bench.run(100), led)
+}
+
+// Leaves the light on at this setting, and then fades it out. Returns how often the lamp came back
+// on as it faded.
+fn evening(edit bench: Bench, setting: Brightness, half_waves: Size, fade_ms: u32) -> Int {
+  bench.dimmer.set_brightness(setting)
+  _ = bench.run(half_waves)
+  bench.fade_to(0, fade_ms)
+  dropouts(bench.run(fade_ms / 10 + 5)) - 1
+}
+
+test "a lamp that only drops out as it fades out is learned on the second evening" {
+  var bench = Bench.new(World { lamp: led })
+  flashes = List.filled_by(4, _ => evening(edit bench, full_brightness, 2000, 3000))
+  expect flashes == [1, 1, 0, 0]
 }
 
 test "a floor that was saved spares the next start its blinks" {
