@@ -91,6 +91,28 @@ test "a lamp that only drops out as it fades out is learned on the second evenin
   expect flashes == [1, 1, 0, 0]
 }
 
+// The percent of a half-wave that a lamp needs.
+type Need = Int where 14 <= it <= 36
+type BrightSetting = Int where 36_000 <= it <= full_brightness
+type Stay = Int where 100 <= it <= 3000
+type SlowFadeMs = u32 where 1000 <= it <= 6000
+
+test "however long a lamp is used between fade-outs, it soon stops flashing in them" (
+  needs: (Need, Need),
+  setting: BrightSetting,
+  stay: Stay,
+  fade_ms: SlowFadeMs,
+) {
+  lamp = Lamp {
+    to_start: F64(max(needs.0, needs.1)) / 100.0,
+    to_hold: F64(min(needs.0, needs.1)) / 100.0,
+  }
+
+  var bench = Bench.new(World { lamp })
+  flashes = List.filled_by(4, _ => evening(edit bench, setting, stay, fade_ms))
+  expect flashes[2..] == [0, 0]
+}
+
 test "a floor that was saved spares the next start its blinks" {
   var first = bench_at_lowest_setting(World { lamp: led })
   _ = first.run(500)
