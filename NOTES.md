@@ -24,7 +24,7 @@
 - After the rhythm comes back, the light returns to its setting by itself. A fade runs on in the meantime.
 - A firing whose alarm is late still happens, unless it's within 500 us of the next crossing.
 - A lamp that's dark is boosted, up to half brightness, until it lights, and is then let down over a second or two. So for a moment it can be brighter than its setting.
-- The floor rises when the lamp goes out twice at about one level, with under 1,000 lit half-waves between. So a new lamp usually blinks twice. A loose contact that does the same is taken for a lamp that can't hold, until `set_floor(0)`.
+- The floor rises when the lamp goes out twice at about one level, unless it has held that level or a lower one for 1,000 half-waves between. So a new lamp usually blinks twice. A loose contact that does the same is taken for a lamp that can't hold, until `set_floor(0)`.
 - The floor is at most half brightness. All settings from 1 up to the floor look the same, and those above it never change.
 - The floor never falls by itself, unless the lamp is missing for 100 half-waves with the light on. Then it's forgotten. After changing a lamp with the light off, call `set_floor(0)`.
 - The current is sampled once in a half-wave, 200 us after the firing.

@@ -17,7 +17,8 @@ const glide = 128
 // firing time, which is more than the estimate wanders.
 const margin = 1024
 
-// How many lit half-waves make up for one dropout.
+// How many lit half-waves make up for one dropout. Those at a brighter level don't count, since
+// they don't show that the lamp can hold the level that it dropped out at.
 const memory = 1000
 
 // How many half-waves in a row it takes to decide that the lamp has gone, or has come back.
@@ -68,7 +69,7 @@ pub fn Lamp.learn(edit self, reading: Reading) {
   }
 
   match reading.outcome {
-    :lit => @note_lit()
+    :lit => @note_lit(reading.level)
     :dropped => @note_dropout(reading.level)
     :dark => {}
   }
@@ -77,9 +78,9 @@ pub fn Lamp.learn(edit self, reading: Reading) {
   @note_presence(reading)
 }
 
-fn Lamp.note_lit(edit self) {
+fn Lamp.note_lit(edit self, level: Brightness) {
   if not @is_missing { @boost = max(@boost - glide, 0) }
-  if @last_dropout is some(last) {
+  if @last_dropout is some(last) and level <= last.level + margin {
     is_forgiven = last.lit_since + 1 == memory
     @last_dropout = if is_forgiven {
       none

@@ -30,11 +30,12 @@ test "each rise of the floor takes two more dropouts" {
   expect lamp.floor == 7048
 }
 
-test "a dropout is forgotten after a thousand lit half-waves" {
-  (lit, floor) = each((999, 6024), (1000, 0))
+test "a dropout is forgotten after a thousand lit half-waves, at about its level or below" {
+  (lit, level, floor) =
+    each((999, 5000, 6024), (1000, 5000, 0), (1000, 1, 0), (1000, 6024, 0), (1000, 6025, 6024))
   var lamp = Lamp.new(0)
   lamp.see(:dropped, 5000)
-  lamp.see(:lit, 5000, times: lit)
+  lamp.see(:lit, level, times: lit)
   lamp.see(:dropped, 5000)
   expect lamp.floor == floor
 }
