@@ -160,6 +160,23 @@ test "power cuts aren't blamed on the lamp" {
   expect bench.dimmer.floor() == floor
 }
 
+// Cuts the power, which leaves the detector to pick up noise, and then brings it back. Returns the
+// two seconds that follow.
+fn noisy_power_cut(edit bench: Bench, length: Size, strays: F64, spikes: F64) -> List<HalfWave> {
+  usual = replace(edit bench.world, World { has_power: false, strays, spikes })
+  _ = bench.run(length)
+  bench.world = usual
+  bench.run(200)
+}
+
+test "two power cuts with a chattering detector don't raise a filament's floor" {
+  var bench = Bench.new(World {}, seed: each(0..20))
+  bench.dimmer.set_brightness(10_000)
+  _ = bench.run(100)
+  for _ in 0..2 { _ = noisy_power_cut(edit bench, 100, 50.0, 0.0) }
+  expect bench.dimmer.floor() == 0
+}
+
 test "late alarms aren't blamed on the lamp" {
   var bench = Bench.new(World { lamp: led })
   bench.dimmer.set_brightness(20_000)
