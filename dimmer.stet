@@ -185,6 +185,13 @@ pub fn Dimmer.poll(edit self) uses Board {
     old @feedback.ready is some(seen) and seen.outcome != :lit
   }
 
+  // Without the rhythm, the mains may be what failed, so nothing is held against the lamp.
+  claim if @rhythm() is not :locked {
+    @floor() == old @floor()
+      and @is_lamp_missing() == old @is_lamp_missing()
+      and @output.lamp.has_clean_record()
+  }
+
   var lamp = @output.lamp
   if @feedback.take_reading() is some(reading) { lamp.learn(reading) }
   @output = Output.new(lamp, @fade.at(Board.now()))

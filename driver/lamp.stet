@@ -44,6 +44,11 @@ pub type Lamp {
 
 pub fn Lamp.new(floor: Floor) -> Lamp { Lamp { floor } }
 
+// Whether no dark half-wave still counts toward a boost, a new floor or a missing lamp.
+pub spec fn Lamp.has_clean_record(self) -> Bool {
+  @boost == 0 and @last_dropout is none and @doubts == 0
+}
+
 // The level to fire at for this setting.
 pub fn Lamp.level_for(self, brightness: Brightness) -> Brightness {
   if brightness == 0 { 0 } else { max(brightness, max(@floor, @boost)) }

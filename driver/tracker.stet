@@ -95,6 +95,11 @@ pub fn Tracker.close_window(edit self, now: Micros) -> Bool {
   // The window stays open for every pulse that `hear` would take, and no longer.
   claim result == ((old self).expected_at() is some(expected) and now > expected + 400)
 
+  // A crowded window is no sign of the mains, since noise alone can fill one.
+  claim if result and @heard_crossing() {
+    old @track is some(track) and track.window.verdict() is :clear(_)
+  }
+
   // A clear crossing never loses a rhythm of 45 to 65 Hz, whatever the detector is like.
   claim if old @track is some(track)
       and track.window.verdict() is :clear(_)

@@ -1,5 +1,5 @@
 // Runs the whole dimmer with simulated lamps, and judges it by whether they stay lit.
-import dimmer { Brightness, full_brightness }
+import dimmer { Brightness, Floor, full_brightness }
 import ../simulator { Bench, HalfWave, Lamp, World }
 
 const led = Lamp { to_start: 0.3, to_hold: 0.22 }
@@ -175,6 +175,27 @@ test "two power cuts with a chattering detector don't raise a filament's floor" 
   _ = bench.run(100)
   for _ in 0..2 { _ = noisy_power_cut(edit bench, 100, 50.0, 0.0) }
   expect bench.dimmer.floor() == 0
+}
+
+type NoiseRate = Int where 0 <= it <= 100
+type DimSetting = Int where 1 <= it <= 30_000
+
+test "after power cuts with any noise, the floor and the light are as they were" (
+  setting: DimSetting,
+  floor: Floor,
+  strays: NoiseRate,
+  spikes: NoiseRate,
+  seed: u8,
+) {
+  var bench = Bench.new(World {}, seed: seed)
+  bench.dimmer.set_floor(floor)
+  bench.dimmer.set_brightness(setting)
+  usual = bench.run(100)[99].firings[0]
+  for _ in 0..4 {
+    after = noisy_power_cut(edit bench, 100, F64(strays), F64(spikes))
+    expect after.all(wave => wave.firings.all(at => (at - usual).abs() <= 40.0))
+    expect after[50..].all(wave => wave.is_lit) and bench.dimmer.floor() == floor
+  }
 }
 
 test "late alarms aren't blamed on the lamp" {
