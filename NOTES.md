@@ -28,4 +28,5 @@
 - The floor is at most half brightness. All settings from 1 up to the floor look the same, and those above it never change.
 - The floor never falls by itself, unless the lamp is missing for 100 half-waves with the light on. Then it's forgotten. After changing a lamp with the light off, call `set_floor(0)`.
 - The current is sampled once in a half-wave, 200 us after the firing.
-- Nothing is learned from a half-wave with a silent crossing at either end, or whose firing or current sample was over 200 us late.
+- Nothing is learned from a half-wave with a silent or crowded crossing at either end, or whose firing or current sample was over 200 us late.
+- Losing the rhythm ends any boost, and a single dropout from before it is forgotten. So the light comes back from a power cut as it was set.

@@ -193,7 +193,14 @@ pub fn Dimmer.poll(edit self) uses Board {
   }
 
   var lamp = @output.lamp
-  if @feedback.take_reading() is some(reading) { lamp.learn(reading) }
+  latest = @feedback.take_reading()
+  if @rhythm() is not :locked {
+    // Noise can pass for the first crossings of a power cut, in which any lamp is dark.
+    lamp.clear_record()
+  } else if latest is some(reading) {
+    lamp.learn(reading)
+  }
+
   @output = Output.new(lamp, @fade.at(Board.now()))
 }
 

@@ -59,6 +59,9 @@ pub fn Lamp.follow(edit self, brightness: Brightness) {
   if brightness == 0 or brightness >= @boost { @boost = 0 }
 }
 
+// Forgets its dark half-waves, but not what they've already taught.
+pub fn Lamp.clear_record(edit self) { self = Lamp { floor: @floor, is_missing: @is_missing } }
+
 pub fn Lamp.learn(edit self, reading: Reading) {
   // The floor only rises for a dropout, and never far above it.
   claim if @floor > old @floor {

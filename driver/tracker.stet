@@ -24,6 +24,7 @@ type Track {
   window: Window,
   trust: Trust,
   silence: Silence,
+  was_clear: Bool,
   is_locked: Bool,
 
   // The time of the last pulse that came inside a window, or else of the one that ended the search.
@@ -54,8 +55,8 @@ pub fn Tracker.window_closes_at(self) -> Int? { (try @track).estimate.window_clo
 // The half-wave that began at the last crossing whose window has closed.
 pub fn Tracker.half_wave(self) -> HalfWave? { (try @track).estimate.half_wave() }
 
-// Whether that crossing was heard, and not just estimated.
-pub fn Tracker.heard_crossing(self) -> Bool { @track is some(track) and track.silence == 0 }
+// Whether that crossing was heard clearly, and not just estimated.
+pub fn Tracker.heard_crossing(self) -> Bool { @track is some(track) and track.was_clear }
 
 pub spec fn Tracker.heard_at(self) -> Int? { (try @track).heard_at }
 
@@ -75,6 +76,7 @@ pub fn Tracker.hear(edit self, pulse: Pulse) {
       window: Window.new(),
       trust: first_trust,
       silence: 0,
+      was_clear: false,
       is_locked: false,
       heard_at: proof_only(pulse.at),
     }
@@ -131,6 +133,7 @@ fn Track.next(self) -> Track? {
     window: Window.new(),
     trust,
     silence,
+    was_clear: verdict is :clear(_),
     is_locked: @is_locked or trust == full_trust,
     heard_at: @heard_at,
   }
