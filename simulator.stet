@@ -32,6 +32,9 @@ pub data World {
   // The point in each half-wave, from 0 to 1, at which a neighboring dimmer causes a spike.
   neighbor: F64? = none,
 
+  // How long each spike lasts, including the neighbor's.
+  spike_width: Size = 30,
+
   // It's none if the socket is empty.
   lamp: Lamp? = Lamp {},
 
@@ -68,8 +71,6 @@ pub type Bench {
   events: List<Event>,
   next_poll: Int,
 }
-
-const spike_width = 30
 
 // The board doesn't start its timer at a crossing.
 const first_crossing = 12_345.6
@@ -166,7 +167,7 @@ fn Bench.add_noise(edit self, start: F64, length: F64) {
 
 fn Bench.add_spike(edit self, at: Micros) {
   @events.push(Event { at, cause: :flip })
-  @events.push(Event { at: at + spike_width, cause: :flip })
+  @events.push(Event { at: at + @world.spike_width, cause: :flip })
 }
 
 // Returns times that are independent of each other, and `mean_count` in number on average.

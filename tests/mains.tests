@@ -82,6 +82,19 @@ test "it locks onto the mains, and not onto a neighboring dimmer" {
   }
 }
 
+test "it locks with a neighbor's wide spike just after each crossing" {
+  world = World {
+    rising_delay: 200,
+    falling_delay: 200,
+    jitter: 0,
+    neighbor: 0.038,
+    spike_width: 150,
+  }
+
+  var bench = running_bench(world)
+  expect_steady(bench.run(100), 3.0)
+}
+
 test "it follows a generator that drifts by 1 Hz a second" {
   change = each(-0.01, 0.01)
   var bench = running_bench(World {})
