@@ -1,3 +1,5 @@
+import ./window { Arrival, Window }
+
 // Gives the search a pulse at each time, rising and falling by turns. Returns the time at which its
 // first guess expects a pulse.
 fn first_guess(times: [Int]) -> Int? {
@@ -27,6 +29,29 @@ test "spikes alone are no rhythm" {
 
 test "a pulse that bounces counts once" {
   expect first_guess([0, 10_000, 20_000, 30_000].flat_map(at => [at, at + 10, at + 20])) == 30_020
+}
+
+// The time from one pulse to the next, where the two could be a spike.
+type Gap = Int where 1 <= it <= max_spike
+type Bursts = List<(Gap, Gap)> where it.size <= 3
+
+// Otherwise the first guess is wrong by the width of the burst, and may never settle.
+test "of a burst of pulses, it takes the same one for the crossing as a window does" (
+  gaps: Bursts,
+) {
+  var burst: List<Int> = [0]
+  for (a, b) in gaps {
+    last = burst[burst.size - 1]
+    if last + a + b <= 800 { burst.extend([last + a, last + a + b]) }
+  }
+
+  var window = Window.new()
+  for n, at in burst {
+    window.hear(Arrival { is_expected: n % 2 == 0, error: at - 400 })
+  }
+
+  times = [0, 10_000, 20_000, 30_000].flat_map(crossing => burst.map(at => crossing + at))
+  expect first_guess(times) is some(guess) and window.verdict() == :clear(guess - 30_400)
 }
 
 test "a long glitch only delays the guess" {

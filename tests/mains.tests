@@ -95,6 +95,18 @@ test "it locks with a neighbor's wide spike just after each crossing" {
   expect_steady(bench.run(100), 3.0)
 }
 
+test "with a steady detector, it locks wherever a neighbor's spike is, and however wide" {
+  spike_width = each(1, 60, 125, 150, 180, 200)
+  for offset in -700..700 by 10 {
+    neighbor = F64((10_200 + offset) % 10_000) / 10_000.0
+    world = World { rising_delay: 200, falling_delay: 200, jitter: 0, neighbor, spike_width }
+    var bench = running_bench(world, warm_up: 50)
+
+    // The far end of a spike can be taken for a crossing that's closer to it than its own width.
+    expect_steady(bench.run(20), F64(2 * spike_width + 3))
+  }
+}
+
 test "it follows a generator that drifts by 1 Hz a second" {
   change = each(-0.01, 0.01)
   var bench = running_bench(World {})
