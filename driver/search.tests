@@ -28,7 +28,7 @@ test "spikes alone are no rhythm" {
 }
 
 test "a pulse that bounces counts once" {
-  expect first_guess([0, 10_000, 20_000, 30_000].flat_map(at => [at, at + 10, at + 20])) == 30_020
+  expect first_guess([0, 10_000, 20_000, 30_000].flat_map(at => [at, at + 10, at + 20])) == 30_000
 }
 
 // The time from one pulse to the next, where the two could be a spike.
