@@ -34,6 +34,17 @@ test "it finds the lowest level that each lamp can hold, at the cost of two blin
   expect_just_held(bench.run(2000), lamp)
 }
 
+test "a lamp that drops out in a quick fade doesn't flash for one half-wave as it's relit" {
+  var bench = Bench.new(World { lamp: Lamp { to_start: 0.31, to_hold: 0.3 } })
+  bench.dimmer.set_brightness(full_brightness)
+  _ = bench.run(200)
+  bench.fade_to(1, 100)
+  waves = bench.run(200)
+  for n in 2..waves.size {
+    expect waves[n - 2].is_lit or not waves[n - 1].is_lit or waves[n].is_lit
+  }
+}
+
 test "it learns through noise, late alarms and a slow main loop" {
   world = World {
     lamp: led,
