@@ -76,6 +76,9 @@ pub fn Lamp.learn(edit self, reading: Reading) {
     @boost == if old @is_missing { old @boost } else { max(old @boost - 128, 0) }
   }
 
+  // Nothing lets it down any faster, which could put it out just as it had lit.
+  claim @boost >= old @boost - 128
+
   match reading.outcome {
     :lit => @note_lit(reading.level)
     :dropped => @note_dropout(reading.level)
