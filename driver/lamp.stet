@@ -85,7 +85,8 @@ pub fn Lamp.learn(edit self, reading: Reading) {
     :dark => {}
   }
 
-  if reading.outcome is not :lit { @boost = min(reading.level + climb, max_floor) }
+  // A reading is a half-wave behind, so it may be of a level that the boost has already passed.
+  if reading.outcome is not :lit { @boost = max(@boost, min(reading.level + climb, max_floor)) }
   @note_presence(reading)
 }
 
