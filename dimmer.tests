@@ -188,6 +188,18 @@ test "a new fade starts from where the last had got to, and a setting ends it" {
   expect dimmer.brightness() == 7
 }
 
+test "the light follows a knob that starts a new fade before each poll" {
+  var dimmer = Dimmer.new(0)
+  for turn in 1..=200 {
+    dimmer.fade_to(turn * 200, 100)
+    dimmer.poll()
+    Board.time += 5000
+  }
+
+  // The knob is at 40_000, and the light trails it by about the 100 ms of a fade.
+  expect 35_500 < dimmer.brightness() < 36_500
+}
+
 test "setting the floor, higher or lower, leaves a fade running" {
   var dimmer = Dimmer.new(0)
   dimmer.fade_to(40_000, 1000)
