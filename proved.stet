@@ -45,6 +45,34 @@ pub fn any_call(edit dimmer: Dimmer, edit board: Registers, call: Call) {
   }
 }
 
+// A new fade takes the same course whether or not the main loop got to poll just before it.
+pub fn a_fade_needs_no_poll_first(
+  edit polled: Dimmer,
+  edit unpolled: Dimmer,
+  target: Brightness,
+  duration_ms: u32,
+  now: Micros,
+  later: Micros,
+) -> Bool {
+  proved require identical(polled, unpolled)
+  claim result
+
+  var board = Registers { time: now }
+  with Board = edit board {
+    polled.poll()
+    polled.fade_to(target, duration_ms)
+    unpolled.fade_to(target, duration_ms)
+  }
+
+  board.time = later
+  with Board = edit board {
+    polled.poll()
+    unpolled.poll()
+  }
+
+  polled.brightness() == unpolled.brightness()
+}
+
 // Takes twin dimmers in any state, with whatever they've learned of their lamp. The one that's then
 // set brighter asks for its next alarm, which is what times a firing, no later than the other.
 pub fn brighter_is_no_later(
