@@ -132,7 +132,7 @@ pub fn Dimmer.new(detector_delay: DetectorDelay) -> Dimmer {
 // The switch fires only while this is `locked`.
 pub fn Dimmer.rhythm(self) -> Rhythm { @tracker.rhythm() }
 
-// The setting, or how far a fade had got at the last `poll`.
+// The setting, or how far a fade had got at the last `poll` or `fade_to`.
 pub fn Dimmer.brightness(self) -> Brightness { @output.brightness }
 
 // The lowest level that the lamp is known to hold. A lower setting, other than off, gives this one.
@@ -160,14 +160,15 @@ pub fn Dimmer.set_brightness(edit self, brightness: Brightness) {
   @output = Output.new(@output.lamp, brightness)
 }
 
-// Starts a fade from the present brightness, in place of any other fade.
+// Starts a fade from the present brightness. It replaces any other, from where that has got to now.
 pub fn Dimmer.fade_to(edit self, target: Brightness, duration_ms: u32) uses Board {
-  claim @fade.from == old @brightness() and @fade.to == target and @fade.duration_ms == duration_ms
+  claim @fade.from == (old @fade).at(@fade.start)
+  claim @fade.to == target and @fade.duration_ms == duration_ms
   claim last Board.now() returned start and @fade.start == start
-  claim @brightness() == if duration_ms == 0 { target } else { old @brightness() }
+  claim @brightness() == if duration_ms == 0 { target } else { @fade.from }
 
   now = Board.now()
-  @fade = Fade.new(@brightness(), target, now, duration_ms)
+  @fade = Fade.new(@fade.at(now), target, now, duration_ms)
   @output = Output.new(@output.lamp, @fade.at(now))
 }
 
