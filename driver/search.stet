@@ -18,6 +18,8 @@ pub type Search {
   // When the last spike ended.
   spike_end: Micros = 0,
 }
+  // So a guess never comes from the future, even if the timer has gone backward.
+  claim if @third is some(third) and @newest is some(newest) { third.at <= newest.at }
 
 pub fn Search.new() -> Search { Search {} }
 
@@ -33,11 +35,13 @@ pub fn Search.hear(edit self, pulse: Pulse, delay: DetectorDelay) -> Estimate? {
     return none
   }
 
-  if replace(edit @newest, pulse) is none {
+  if @newest is none {
     if not @restores_third(pulse) { @third = pulse }
+    @newest = pulse
     return none
   }
 
+  @newest = pulse
   third = try replace(edit @third, pulse)
   second = try replace(edit @second, third)
   first = try replace(edit @first, second)
@@ -47,5 +51,7 @@ pub fn Search.hear(edit self, pulse: Pulse, delay: DetectorDelay) -> Estimate? {
 // Of three pulses close together, the closer two are the spike, as they are in a Window.
 fn Search.restores_third(self, pulse: Pulse) -> Bool {
   third = @third else return false
-  pulse.edge == third.edge and pulse.at - @spike_end <= @spike_end - third.at
+  pulse.edge == third.edge
+    and third.at <= pulse.at
+    and pulse.at - @spike_end <= @spike_end - third.at
 }

@@ -54,6 +54,10 @@ test "of a burst of pulses, it takes the same one for the crossing as a window d
   expect first_guess(times) is some(guess) and window.verdict() == :clear(guess - 30_400)
 }
 
+test "a timer that jumps back during a spike leaves no guess in the future" {
+  expect first_guess([100_000, 110_000, 120_000, 120_010, 0, 10_000]) is none
+}
+
 test "a long glitch only delays the guess" {
   expect first_guess([0, 4000, 5000, 10_000, 20_000, 30_000, 40_000]) == 40_000
 }
