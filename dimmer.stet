@@ -224,6 +224,11 @@ pub fn Dimmer.on_pulse(edit self, edge: Edge) uses Board {
   // A pulse can't replace an alarm that's been asked for.
   claim old @rhythm() is :searching or Board.set_alarm never called
 
+  // The pulse that ends a search asks for the first one.
+  claim if old @rhythm() is :searching and @tracker.expected_at() is some(expected) {
+    last Board.set_alarm(at) returned _ and at == expected + 401
+  }
+
   was_searching = @tracker.rhythm() is :searching
   @tracker.hear(Pulse { edge, at: Board.now() })
   if was_searching { @set_alarm() }
@@ -245,6 +250,12 @@ pub fn Dimmer.on_alarm(edit self) uses Board {
   }
 
   claim if @stage is :fire(plan) { last Board.set_alarm(at) returned _ and at == plan.at }
+
+  // The other alarms are asked for too, or the next half-wave would never begin.
+  claim if @stage is :sample(plan) { last Board.set_alarm(at) returned _ and at == plan.at + 200 }
+  claim if @stage is :close_window and @tracker.expected_at() is some(expected) {
+    last Board.set_alarm(at) returned _ and at == expected + 401
+  }
 
   // Until its time comes, the plan is kept and the switch doesn't fire.
   claim every Board.now() returned now {
