@@ -107,6 +107,16 @@ test "with a steady detector, it locks wherever a neighbor's spike is, and howev
   }
 }
 
+// README.md says that a wider one may.
+test "a neighbor's spike of 100 us never costs a half-wave, even with 100 us of jitter" {
+  for offset in -700..700 by 10 {
+    neighbor = F64((10_200 + offset) % 10_000) / 10_000.0
+    world = World { rising_delay: 200, falling_delay: 200, jitter: 100, neighbor, spike_width: 100 }
+    var bench = running_bench(world)
+    expect_steady(bench.run(100), 300.0)
+  }
+}
+
 test "it follows a generator that drifts by 1 Hz a second" {
   change = each(-0.01, 0.01)
   var bench = running_bench(World {})
@@ -171,6 +181,23 @@ test "brightening just after a jump can put two mistimed firings in one half-wav
   _ = jump(edit bench, 5000.0)
   bench.dimmer.set_brightness(full_brightness)
   expect bench.run(6).map(wave => wave.firings.size) == [2, 1, 1, 1, 0, 0]
+}
+
+test "a jump in phase can make the lowest setting flash at full power" {
+  var bench = running_bench(World {})
+  bench.dimmer.set_brightness(1)
+  _ = jump(edit bench, 8700.0)
+  after = bench.run(6)
+  expect after[..5].all(wave => wave.firings[0] < 120.0) and is_dark(after[5..])
+}
+
+test "a jump to another frequency can drift through the window, and so keep the lock for longer" {
+  var bench = running_bench(World { jitter: 0 })
+  bench.dimmer.set_brightness(full_brightness)
+  _ = jump(edit bench, 7450.0)
+  bench.world.hertz = 47.4
+  after = bench.run(150)
+  expect after[8].firings.size == 2 and fire_at_most_once(after[9..])
 }
 
 // Jumps between the dimmest and the brightest setting, which brings firings closest together.
