@@ -19,7 +19,7 @@ fn main() {
 ```
 
 ## On a board
-Provide the `Board` port, and make three calls. The detector's output has to be high for one half-wave and low for the next, and `has_current` has to show a lit lamp within 200 us of a firing.
+Provide the `Board` port, and make three calls. The detector's output has to be high for one half-wave and low for the next, `has_current` has to show a lit lamp within 200 us of a firing, and alarms should be under 200 us late, or the lamp may never be learned.
 ```stet
 import home/dimmer { Board, Dimmer, Edge, Micros }
 
@@ -60,7 +60,7 @@ Calls on one Dimmer mustn't overlap, so give both interrupts one priority, and m
 | Call | What it does |
 |-|-|
 | `set_brightness(b)` | Sets the brightness, from 0 (off) to 65535, in steps that look even. |
-| `fade_to(b, ms)` | Fades there from the present brightness. |
+| `fade_to(b, ms)` | Fades there from the present brightness. Each call starts the time afresh, so call it only when the target changes. |
 | `poll()` | Moves a fade on, and learns from the lamp. Call it at least once in a half-wave. |
 | `rhythm()` | Is `searching`, `settling` or `locked`. Locking takes 31 clean crossings. |
 | `floor()`, `set_floor(f)` | Save and restore the lowest level that the lamp holds. For a new lamp, set 0. |
@@ -73,13 +73,16 @@ These hold for any pulses, any alarms and any readings of the timer.
 - **At most one firing in a half-wave.** Between any two firings lies an estimated crossing, at least 500 us from both. So it holds of true half-waves while the estimate is within 500 us of the true crossings, which is only tested, and isn't so after a jump in phase (see below).
 - **No firing without the rhythm.** The switch fires only while the rhythm is locked, and never 60 ms or more after the last pulse. That noise alone can't make or keep a lock is only tested.
 - **Stray pulses do nothing.** Once there's an estimate, a pulse more than 400 us from its expected time changes nothing at all.
+- **A clear crossing keeps the rhythm.** From 45 to 65 Hz, a crossing with just the expected pulse in its window never loses it. Sorting pulses from spikes is only tested.
 - **Brighter is never later,** but for a floor or a boost (see below). Take two dimmers that begin a half-wave with the same estimate, and whose alarms are equally late. If both fire, the one that's set brighter fires no later, whatever fades are under way. That two dimmers on one mains do keep the same estimate is only tested. And in estimated half-waves of one length, a higher level's firing time is no later.
-- **It fires when its level says.** Each half-wave that begins locked and on gets an alarm at its level's firing time. The switch never fires before that, and does fire when the alarm comes, unless it's been switched off or isn't 500 us clear of the crossings.
+- **It fires when its level says.** While there's an estimate, an alarm is always asked for, and each half-wave that begins locked and on gets one at its level's firing time. The switch never fires before that, and does fire when the alarm comes, unless it's been switched off or isn't 500 us clear of the crossings.
 - **Off stays off.** The switch never fires while the brightness is 0. After `set_brightness(0)`, only `set_brightness` or `fade_to` can change that.
 - **On keeps to the floor.** The level is the highest of the setting, the floor and the boost, and neither of those last two is over half brightness. A firing that's already planned keeps its time, so a new level counts from the next half-wave.
-- **`set_floor` replaces the floor,** with a higher or a lower one, and ends any boost. Otherwise the floor rises only for a dropout, and falls only when the lamp is missing.
-- **The current is read 200 to 400 us after a firing,** and only if that firing was at most 200 us late. A reading is learned from at most once, and only if the tracker heard the crossings at both ends of its half-wave. Telling a heard crossing from a silent one is only tested.
-- A fade stays between its ends, never turns back, and has arrived when its time is up.
+- **`set_floor` replaces the floor,** with a higher or a lower one, and ends any boost. Otherwise the floor rises only for a dropout, and falls only when the lamp is missing. Recognizing a dropout or a missing lamp is only tested.
+- **Nothing is learned without the rhythm.** A `poll` then leaves the floor alone, ends any boost and forgets a single dropout.
+- **A boost is let down slowly.** No reading lowers it by more than 128.
+- **The current is read 200 to 400 us after a firing,** and only if that firing was at most 200 us late. A reading is learned from at most once, and only if the crossings at both ends of its half-wave were clear.
+- A fade stays between its ends, never turns back, and has arrived when its time is up. A new one starts from where the last has got to, whether or not `poll` has been called.
 - Neither interrupt, nor any call that changes a Dimmer, hangs, allocates or panics, given a Board that doesn't.
 - A pulse makes at most two calls of the Board, and an alarm at most three. The limit of 250 instructions is only tested, and only on x86-64.
 
@@ -87,11 +90,14 @@ These hold for any pulses, any alarms and any readings of the timer.
 **A jump in phase can put several firings in a true half-wave.** The dimmer fires on its estimate through four silent crossings, so that a missed pulse doesn't blink the lamp, and a jump of over 400 us looks the same.
 - A half-wave that's stretched gets a firing for each one that it stands in for, up to five. At 50 Hz and full brightness, it gets two once it's over 12 ms long, and at the lowest setting, 18.8 ms.
 - One of the next four half-waves can get two, if the light is brightened just then or the frequency has dropped.
-- After those, the rule holds again. Noise that passes for crossings can put that off, for as long as it keeps the lock.
+- After those, the rule holds again, unless something keeps the lock for longer. Noise that passes for crossings can, and so can a new frequency whose crossings drift through the window.
+- Those firings are mistimed too. If the crossings come 1.3 ms early, the lowest setting flashes at full power for five half-waves.
 
 **A floor or a boost can put a dimmer setting ahead of a brighter one.** Both raise a lamp above its setting to keep it lit. The brighter setting fires later only while the dimmer one's floor or boost is higher than the brighter one's own level. So the rule always holds from half brightness up, and for lamps that have the same floor and no boost.
 - A boost comes only from a half-wave in which the lamp was dark. It's gone after at most 256 readings in a row of a lit lamp, or 100 more if the lamp was missing. Take two lamps that need 0.3 of a half-wave to start and 0.22 to hold, each with a floor of 12046, on 50 Hz. If they're switched on at 1 and at 15000, the first lights later and is let down later. So the brighter one fires later in 50 half-waves, by up to 71 us. While a boost is let down, one dimmer's firing can also get later during a fade up.
 - A floor lasts. With such lamps and no saved floor, a dimmer at 1 learns one just over 12000. Another at 11500 never drops out, learns nothing, and goes on firing a little later.
+
+**A spike right beside the crossing can be taken for it.** Of three pulses within 200 us of each other, the closer two count as the spike. So a neighboring dimmer that switches just there can shift the firing by twice its spike's width, or a little more. Spikes of up to 100 us cost no half-waves. A wider one that keeps coming within about 450 us of the crossing's pulse can blink the light or keep it off.
 
 ## What's only tested
 That it does lock and stay locked, how near the right instant it fires, how short the interrupts are, and that the floor it finds is the right one for the lamp. The tests run it against the simulator, with jitter, spikes, missing pulses, a neighboring dimmer, drift, jumps in phase, power cuts, late alarms, fades, slow currents and lamps that drop out. They also compare the loop, the table and the fades with plain versions in floating point. It hasn't been tried on real hardware. NOTES.md has the finer rules.
