@@ -200,6 +200,49 @@ test "the light follows a knob that starts a new fade before each poll" {
   expect 35_500 < dimmer.brightness() < 36_500
 }
 
+fn Dimmer.fade_at(edit self, ms: Int, target: Brightness, duration_ms: u32) {
+  Board.time = ms * 1000
+  @fade_to(target, duration_ms)
+}
+
+fn Dimmer.poll_at(edit self, ms: Int) -> Brightness {
+  Board.time = ms * 1000
+  @poll()
+  @brightness()
+}
+
+// A dimmer that began a fade from 40_000 to 0 at 0 ms, to take 2000 ms.
+fn fading_dimmer() -> Dimmer {
+  var dimmer = Dimmer.new(200)
+  dimmer.set_brightness(40_000)
+  dimmer.fade_at(0, 0, 2000)
+  dimmer
+}
+
+test "a fade that's asked for again keeps its course" {
+  var dimmer = fading_dimmer()
+  for ms in 100..=3000 by 100 {
+    dimmer.fade_at(ms, 0, 2000)
+    expect dimmer.poll_at(ms) == max(40_000 - 20 * ms, 0)
+  }
+}
+
+test "a fade to the same target in another time starts afresh" {
+  var dimmer = fading_dimmer()
+  dimmer.fade_at(1000, 0, 500)
+  expect dimmer.poll_at(1250) == 10_000
+  expect dimmer.poll_at(1500) == 0
+}
+
+test "a fade that a setting has ended starts afresh when it's asked for again" {
+  var dimmer = fading_dimmer()
+  Board.time = 1_000_000
+  dimmer.set_brightness(30_000)
+  dimmer.fade_at(1100, 0, 2000)
+  expect dimmer.poll_at(2100) == 15_000
+  expect dimmer.poll_at(3100) == 0
+}
+
 test "setting the floor, higher or lower, leaves a fade running" {
   var dimmer = Dimmer.new(0)
   dimmer.fade_to(40_000, 1000)

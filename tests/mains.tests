@@ -280,6 +280,15 @@ test "a fade out ends in the dark, on time" {
   expect is_dark(bench.run(100))
 }
 
+test "a fade out ends in the dark, though a controller asks for it ten times a second" {
+  var bench = running_bench(World {})
+  bench.dimmer.set_brightness(40_000)
+  for tenth in 0..600 {
+    bench.fade_to(0, 2000)
+    expect bench.run(10).all(wave => wave.firings.size == Int(tenth < 20))
+  }
+}
+
 test "the light stays steady when the main loop stalls" {
   var bench = running_bench(World { poll_interval: 60_000_000 })
   expect_steady(bench.run(500), 40.0)
