@@ -167,6 +167,11 @@ pub fn Dimmer.fade_to(edit self, target: Brightness, duration_ms: u32) uses Boar
   claim last Board.now() returned start and @fade.start == start
   claim @brightness() == if duration_ms == 0 { target } else { @fade.from }
 
+  // Asking again for the fade that's under way changes nothing at all.
+  claim every Board.now() returned now {
+    if (old self).is_fading_to(target, duration_ms, now) { identical(self, old self) }
+  }
+
   now = Board.now()
   @fade = Fade.new(@fade.at(now), target, now, duration_ms)
   @output = Output.new(@output.lamp, @fade.at(now))
@@ -357,6 +362,11 @@ fn Dimmer.set_alarm(self) {
 
 // Whether the light was switched off, and hasn't been faded up since.
 spec fn Dimmer.is_off(self) -> Bool { @brightness() == 0 and @fade.from == 0 and @fade.to == 0 }
+
+// Whether the latest fade was asked for with this target and duration, and still has time to run.
+spec fn Dimmer.is_fading_to(self, target: Brightness, duration_ms: u32, now: Int) -> Bool {
+  @fade.to == target and @fade.duration_ms == duration_ms and now < @fade.start + 1000 * duration_ms
+}
 
 // When a firing at this level belongs in the present half-wave.
 spec fn Dimmer.due_at(self, level: Brightness) -> Int? {

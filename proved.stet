@@ -73,6 +73,39 @@ pub fn a_fade_needs_no_poll_first(
   polled.brightness() == unpolled.brightness()
 }
 
+// Takes twin dimmers that are asked for one fade. If one is asked again, during the fade or after
+// it, its light is still the same as the other's from then on.
+pub fn asking_twice_is_asking_once(
+  edit once: Dimmer,
+  edit twice: Dimmer,
+  target: Brightness,
+  duration_ms: u32,
+  now: Micros,
+  again: Micros,
+  later: Micros,
+) -> Bool {
+  proved require identical(once, twice)
+  proved require now <= again <= later
+  claim result
+
+  var board = Registers { time: now }
+  with Board = edit board {
+    once.fade_to(target, duration_ms)
+    twice.fade_to(target, duration_ms)
+  }
+
+  board.time = again
+  with Board = edit board { twice.fade_to(target, duration_ms) }
+
+  board.time = later
+  with Board = edit board {
+    once.poll()
+    twice.poll()
+  }
+
+  once.brightness() == twice.brightness()
+}
+
 // Takes twin dimmers in any state, with whatever they've learned of their lamp. The one that's then
 // set brighter asks for its next alarm, which is what times a firing, no later than the other.
 pub fn brighter_is_no_later(
