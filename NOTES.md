@@ -18,6 +18,7 @@
 4. At a steady frequency, a brighter setting never fires later than a dimmer one. The one exception is while the dimmer one's lamp is held above the brighter one's level, by a boost or by a higher floor.
 5. A light that's off stays off, and one that's on is never driven below the lowest level learned for its lamp. A new floor counts from the next half-wave, as a new setting does.
 6. An interrupt takes a few operations (at most 250 instructions on x86-64), however slow the fade, and never crashes or allocates.
+7. Repeating the request for a fade that's under way, with the same target and duration, never changes the light.
 
 ## Other rules
 - The switch fires between 20% and 88% of the way through a half-wave, which gives 95% to 1% of full power.

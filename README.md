@@ -60,7 +60,7 @@ Calls on one Dimmer mustn't overlap, so give both interrupts one priority, and m
 | Call | What it does |
 |-|-|
 | `set_brightness(b)` | Sets the brightness, from 0 (off) to 65535, in steps that look even. |
-| `fade_to(b, ms)` | Fades there from the present brightness. Each call starts the time afresh, so call it only when the target changes. |
+| `fade_to(b, ms)` | Fades there from the present brightness. Asking again for the fade that's under way, with the same `b` and `ms`, leaves it on its course. |
 | `poll()` | Moves a fade on, and learns from the lamp. Call it at least once in a half-wave. |
 | `rhythm()` | Is `searching`, `settling` or `locked`. Locking takes 31 clean crossings. |
 | `floor()`, `set_floor(f)` | Save and restore the lowest level that the lamp holds. For a new lamp, set 0. |
@@ -83,6 +83,7 @@ These hold for any pulses, any alarms and any readings of the timer.
 - **A boost is let down slowly.** No reading lowers it by more than 128.
 - **The current is read 200 to 400 us after a firing,** and only if that firing was at most 200 us late. A reading is learned from at most once, and only if the crossings at both ends of its half-wave were clear.
 - A fade stays between its ends, never turns back, and has arrived when its time is up. A new one starts from where the last has got to, whether or not `poll` has been called.
+- **Repeating a fade never changes the light.** A request with the same target and duration as the fade that's under way changes nothing at all. Any other starts afresh.
 - Neither interrupt, nor any call that changes a Dimmer, hangs, allocates or panics, given a Board that doesn't.
 - A pulse makes at most two calls of the Board, and an alarm at most three. The limit of 250 instructions is only tested, and only on x86-64.
 

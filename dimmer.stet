@@ -132,7 +132,7 @@ pub fn Dimmer.new(detector_delay: DetectorDelay) -> Dimmer {
 // The switch fires only while this is `locked`.
 pub fn Dimmer.rhythm(self) -> Rhythm { @tracker.rhythm() }
 
-// The setting, or how far a fade had got at the last `poll` or `fade_to`.
+// The setting, or how far a fade had got at the last `poll`. A new fade updates it too.
 pub fn Dimmer.brightness(self) -> Brightness { @output.brightness }
 
 // The lowest level that the lamp is known to hold. A lower setting, other than off, gives this one.
@@ -161,18 +161,20 @@ pub fn Dimmer.set_brightness(edit self, brightness: Brightness) {
 }
 
 // Starts a fade from the present brightness. It replaces any other, from where that has got to now.
+// But a fade that's under way, with this target and this duration, is left on its course.
 pub fn Dimmer.fade_to(edit self, target: Brightness, duration_ms: u32) uses Board {
-  claim @fade.from == (old @fade).at(@fade.start)
   claim @fade.to == target and @fade.duration_ms == duration_ms
-  claim last Board.now() returned start and @fade.start == start
-  claim @brightness() == if duration_ms == 0 { target } else { @fade.from }
-
-  // Asking again for the fade that's under way changes nothing at all.
-  claim every Board.now() returned now {
-    if (old self).is_fading_to(target, duration_ms, now) { identical(self, old self) }
-  }
+  claim last Board.now() returned now
+    and if (old self).is_fading_to(target, duration_ms, now) {
+      identical(self, old self)
+    } else {
+      @fade.start == now
+        and @fade.from == (old @fade).at(now)
+        and @brightness() == if duration_ms == 0 { target } else { @fade.from }
+    }
 
   now = Board.now()
+  if @fade.to == target and @fade.duration_ms == duration_ms and not @fade.is_over(now) { return }
   @fade = Fade.new(@fade.at(now), target, now, duration_ms)
   @output = Output.new(@output.lamp, @fade.at(now))
 }

@@ -16,6 +16,8 @@ pub fn Fade.new(from: Brightness, to: Brightness, start: Micros, duration_ms: u3
 
 pub fn Fade.steady(brightness: Brightness) -> Fade { Fade.new(brightness, brightness, 0, 0) }
 
+pub fn Fade.is_over(self, now: Micros) -> Bool { now - @start >= 1000 * Int(@duration_ms) }
+
 pub fn Fade.at(self, now: Micros) -> Brightness {
   claim min(@from, @to) <= result <= max(@from, @to)
   claim if now >= @start + 1000 * @duration_ms { result == @to }

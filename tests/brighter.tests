@@ -17,9 +17,13 @@ fn Twins.new(take world: World, floor: Floor, seed: Int = 0) -> Twins {
   Twins { dim: bench, bright: bench }
 }
 
+// Starts both fades afresh. If only one kept its course, it could overtake the other, and the twin
+// with the higher target wouldn't be the one with the brighter setting.
 fn Twins.fade_to(edit self, dim: Brightness, bright: Brightness, duration_ms: u32 = 0) {
-  @dim.fade_to(dim, duration_ms)
-  @bright.fade_to(bright, duration_ms)
+  for ms in [duration_ms + 1, duration_ms] {
+    @dim.fade_to(dim, ms)
+    @bright.fade_to(bright, ms)
+  }
 }
 
 // Returns how much later the brighter one fires in each half-wave, in microseconds.
@@ -50,6 +54,17 @@ test "while the lamps stay lit, a brighter setting never fires later, through an
     twins.fade_to(min(step.a, step.b), max(step.a, step.b), step.duration_ms)
     expect twins.lags(step.half_waves).all(lag => lag <= 0.0)
   }
+}
+
+test "a fade that keeps its course can overtake one to a higher target that starts afresh" {
+  var twins = Twins.new(World {}, 0)
+  twins.fade_to(30_000, 30_000, 1000)
+  _ = twins.dim.run(50)
+  _ = twins.bright.run(50)
+  twins.dim.fade_to(30_000, 1000)
+  twins.bright.fade_to(30_001, 1000)
+  expect twins.lags(50)[49] > 0.0
+  expect twins.dim.dimmer.brightness() > twins.bright.dimmer.brightness()
 }
 
 // The percent of a half-wave that a lamp needs. Half brightness gives it 39.

@@ -289,6 +289,25 @@ test "a fade out ends in the dark, though a controller asks for it ten times a s
   }
 }
 
+type FadeMs = u32 where it <= 2000
+type Pause = Int where 1 <= it <= 20
+type PollInterval = Int where 500 <= it <= 50_000
+
+test "repeating the request for a fade that's under way moves no firing" (
+  target: Brightness,
+  duration_ms: FadeMs,
+  pause: Pause,
+  poll_interval: PollInterval,
+) {
+  var once = running_bench(World { poll_interval }, warm_up: 40)
+  once.fade_to(target, duration_ms)
+  var repeated = copy once
+  for _ in 0..Int(duration_ms).ceil_div(10 * pause) {
+    repeated.fade_to(target, duration_ms)
+    expect repeated.run(pause) == once.run(pause)
+  }
+}
+
 test "the light stays steady when the main loop stalls" {
   var bench = running_bench(World { poll_interval: 60_000_000 })
   expect_steady(bench.run(500), 40.0)
