@@ -19,6 +19,7 @@
 5. A light that's off stays off, and one that's on is never driven below the lowest level learned for its lamp. A new floor counts from the next half-wave, as a new setting does.
 6. An interrupt takes a few operations (at most 250 instructions on x86-64), however slow the fade, and never crashes or allocates.
 7. Repeating the request for a fade that's under way, with the same target and duration, never changes the light.
+8. A lamp that's being screwed in teaches nothing about its floor. It counts as missing until it has been lit for 100 half-waves in a row.
 
 ## Other rules
 - The switch fires between 20% and 88% of the way through a half-wave, which gives 95% to 1% of full power.

@@ -79,6 +79,7 @@ These hold for any pulses, any alarms and any readings of the timer.
 - **Off stays off.** The switch never fires while the brightness is 0. After `set_brightness(0)`, only `set_brightness` or `fade_to` can change that.
 - **On keeps to the floor.** The level is the highest of the setting, the floor and the boost, and neither of those last two is over half brightness. A firing that's already planned keeps its time, so a new level counts from the next half-wave.
 - **`set_floor` replaces the floor,** with a higher or a lower one, and ends any boost. Otherwise the floor rises only for a dropout, and falls only when the lamp is missing. Recognizing a dropout or a missing lamp is only tested.
+- **A lamp that's being screwed in teaches nothing.** While the lamp counts as missing, the floor stays 0 and no dropout is remembered.
 - **Nothing is learned without the rhythm.** A `poll` then leaves the floor alone, ends any boost and forgets a single dropout.
 - **A boost is let down slowly.** No reading lowers it by more than 128.
 - **The current is read 200 to 400 us after a firing,** and only if that firing was at most 200 us late. A reading is learned from at most once, and only if the crossings at both ends of its half-wave were clear.

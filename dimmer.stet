@@ -185,6 +185,9 @@ pub fn Dimmer.poll(edit self) uses Board {
   claim last Board.now() returned now and @brightness() == @fade.at(now)
   claim @floor() >= old @floor() or (@floor() == 0 and @is_lamp_missing())
 
+  // A lamp that's being screwed in teaches nothing about its floor.
+  claim if old @is_lamp_missing() or @is_lamp_missing() { @floor() == 0 }
+
   // A reading counts once, so one dropout can't pass for two.
   claim @feedback.ready is none and Lamp.learn.calls.size <= 1
   claim before Lamp.learn(_, reading) { old @feedback.ready == reading }

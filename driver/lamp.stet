@@ -41,6 +41,8 @@ pub type Lamp {
   // The number of readings in a row that have gone against `is_missing`.
   doubts: Int = 0,
 } where 0 <= doubts < patience
+  // Until a new lamp has been lit for a while, nothing that it does counts toward a floor.
+  claim if @is_missing { @floor == 0 and @last_dropout is none }
 
 pub fn Lamp.new(floor: Floor) -> Lamp { Lamp { floor } }
 

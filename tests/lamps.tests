@@ -231,3 +231,25 @@ test "a lamp that's changed with the light on gets a floor of its own" {
   expect not bench.dimmer.is_lamp_missing()
   expect_just_held(bench.run(500), better)
 }
+
+test "a lamp that makes and breaks contact as it's screwed in gets no floor" {
+  var bench = Bench.new(World { lamp: none })
+  bench.dimmer.set_brightness(20_000)
+  _ = bench.run(300)
+  expect bench.dimmer.is_lamp_missing()
+
+  bench.dimmer.set_brightness(0)
+  _ = bench.run(20)
+  bench.dimmer.set_brightness(20_000)
+  for _ in 0..2 {
+    bench.world.lamp = Lamp {}
+    _ = bench.run(20)
+    bench.world.lamp = none
+    _ = bench.run(1)
+  }
+
+  bench.world.lamp = Lamp {}
+  _ = bench.run(600)
+  expect not bench.dimmer.is_lamp_missing()
+  expect bench.dimmer.floor() == 0
+}
