@@ -20,6 +20,7 @@
 6. An interrupt takes a few operations (at most 250 instructions on x86-64), however slow the fade, and never crashes or allocates.
 7. Repeating the request for a fade that's under way, with the same target and duration, never changes the light.
 8. A lamp that's being screwed in teaches nothing about its floor. It counts as missing until it has been lit for 100 half-waves in a row.
+9. Once locked, the dimmer keeps the detector's jitter out of the light, however many pulses have gone missing. A pulse moves the estimated crossing by an eighth of its error.
 
 ## Other rules
 - The switch fires between 20% and 88% of the way through a half-wave, which gives 95% to 1% of full power.

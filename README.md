@@ -74,6 +74,7 @@ These hold for any pulses, any alarms and any readings of the timer.
 - **No firing without the rhythm.** The switch fires only while the rhythm is locked, and never 60 ms or more after the last pulse. That noise alone can't make or keep a lock is only tested.
 - **Stray pulses do nothing.** Once there's an estimate, a pulse more than 400 us from its expected time changes nothing at all.
 - **A clear crossing keeps the rhythm.** From 45 to 65 Hz, a crossing with just the expected pulse in its window never loses it. Sorting pulses from spikes is only tested.
+- **Jitter is damped.** Once locked, a pulse moves the estimated crossing by an eighth of its error, and the half-wave's length by a 64th, to within 2 us, however many pulses have gone missing. How much of a long run of jitter reaches the light is only tested.
 - **Brighter is never later,** but for a floor or a boost (see below). Take two dimmers that begin a half-wave with the same estimate, and whose alarms are equally late. If both fire, the one that's set brighter fires no later, whatever fades are under way. That two dimmers on one mains do keep the same estimate is only tested. And in estimated half-waves of one length, a higher level's firing time is no later.
 - **It fires when its level says.** While there's an estimate, an alarm is always asked for, and each half-wave that begins locked and on gets one at its level's firing time. The switch never fires before that, and does fire when the alarm comes, unless it's been switched off or isn't 500 us clear of the crossings.
 - **Off stays off.** The switch never fires while the brightness is 0. After `set_brightness(0)`, only `set_brightness` or `fade_to` can change that.

@@ -110,6 +110,19 @@ pub fn Tracker.close_window(edit self, now: Micros) -> Bool {
     @rhythm() is not :searching and (old @rhythm() is :settling or @rhythm() is :locked)
   }
 
+  // Once locked, little of a pulse's error reaches the light, whatever has gone before. The
+  // crossing moves by an eighth of it and the half-wave's length by a 64th, give or take the
+  // rounding.
+  claim if result
+      and old @rhythm() is :locked
+      and old @track is some(track)
+      and (old self).half_wave() is some(ended)
+      and @half_wave() is some(begun) {
+    error = if track.window.verdict() is :clear(late_by) { late_by } else { 0 }
+    (8 * (begun.start - ended.end) - error).abs() < 8
+      and (64 * ((begun.end - begun.start) - (ended.end - ended.start)) - error).abs() < 128
+  }
+
   track = @track else return false
   if now < track.estimate.window_closes_at() { return false }
   @track = track.next()

@@ -69,6 +69,25 @@ test "less than the detector's jitter reaches the lamp" {
   expect_steady(bench.run(3000), 100.0)
 }
 
+test "a late pulse hardly moves the firing, even after many have gone missing" {
+  var bench = Bench.new(World { jitter: 0 })
+  bench.dimmer.set_brightness(10_000)
+  usual = bench.run(600)[599].firings[0]
+  for n in 0..36 {
+    bench.world.miss_chance = if n % 2 == 0 { 1.0 } else { 0.0 }
+    _ = bench.run(1)
+  }
+
+  _ = bench.run(1)
+  on_time = replace(edit bench.world, World { jitter: 0, rising_delay: 750, falling_delay: 250 })
+  _ = bench.run(1)
+  bench.world = on_time
+  for _ in 0..6 {
+    expect (bench.run(1)[0].firings[0] - usual).abs() <= 60.0
+    expect bench.dimmer.rhythm() == :locked
+  }
+}
+
 test "spikes, strays and missing pulses don't cost a single half-wave" {
   world = World { hertz: 60.0, spikes: 3.0, strays: 0.5, miss_chance: 0.02, alarm_latency: 10 }
   var bench = running_bench(world, each(0..5))
