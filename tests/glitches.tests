@@ -72,3 +72,68 @@ test "a supply that's too fast never starts it, with or without glitches" {
   var bench = bench_at_30_000(World { ..world, spike_width: each(300, 600) })
   expect_never_locks(edit bench, 120 * half_a_second(world))
 }
+
+type Hertz = Int where 45 <= it <= 65
+type Skew = Int where -550 <= it <= 550
+type Width = Int where 1 <= it <= 600
+type Percent = Int where 0 <= it <= 100
+
+// `place` runs from 1 ms after one crossing's pulse to 1 ms before the next.
+data Glitch { place: Percent, width: Width }
+
+// What each half-wave has, over and over.
+type Pattern = List<Glitch?> where 1 <= it.size <= 12
+
+// Runs the half-waves of a new bench that have these numbers, each with its glitch if any.
+fn run_pattern(edit bench: Bench, pattern: [Glitch?], from: Size, to: Size) -> List<HalfWave> {
+  world = bench.world
+  delays = [world.rising_delay, world.falling_delay]
+  length = (500_000.0 / world.hertz).to_int_clamped(0, 20_000)
+  var half_waves = List<HalfWave>()
+  for n in from..to {
+    if pattern[n % pattern.size] is some(glitch) {
+      earliest = delays[n % 2] + world.jitter + 1001
+      latest = length + delays[1 - n % 2] - world.jitter - 1001 - glitch.width
+      begins = earliest + (latest - earliest) * glitch.place / 100
+      bench.world = with_glitch(world, begins, glitch.width)
+    }
+
+    half_waves.append(bench.run(1))
+    bench.world = world
+  }
+
+  half_waves
+}
+
+fn expect_locks_through(pattern: [Glitch?], world: World, seed: Int = 0) {
+  var bench = bench_at_30_000(world, seed), calm = bench_at_30_000(world, seed)
+  lock_by = half_a_second(world)
+  _ = run_pattern(edit bench, pattern, 0, lock_by)
+  _ = calm.run(lock_by)
+  expect bench.dimmer.rhythm() == :locked
+  expect_alike(run_pattern(edit bench, pattern, lock_by, lock_by + 30), calm.run(30))
+}
+
+test "it locks onto the true crossings within half a second, whichever half-waves have a glitch" (
+  pattern: Pattern,
+  hertz: Hertz,
+  skew: Skew,
+  seed: u8,
+) {
+  world = World { hertz: F64(hertz), rising_delay: 200 + skew, falling_delay: 200 - skew }
+  expect_locks_through(pattern, world, seed)
+}
+
+// One edge of such a glitch and the two crossings beside it can look just like a cycle of mains.
+test "it isn't misled by a glitch that only comes every few half-waves" {
+  world = World { hertz: each(45.0, 65.0) }
+  width = each(201, 600)
+  for place in 0..=100 by 5 {
+    for pause in 0..4 {
+      var pattern = List<Glitch?>.filled(pause, none)
+      pattern.push(Glitch { place, width })
+      expect_locks_through(pattern, world)
+      expect_locks_through(pattern.reversed(), world)
+    }
+  }
+}
