@@ -4,7 +4,6 @@
 - **When is the rhythm lost?** The spec doesn't say. Stopping at the first missing pulse would make the lamp blink, so the dimmer fires on its estimate through four silent crossings and stops at the fifth. If the mains jumps in phase, those firings are mistimed, and a true half-wave can get more than one, as rule 1 says. The lowest setting can then flash at full power for 50 ms. Until a pulse comes, nothing tells such a jump from a missed pulse. Is that the right trade?
 - **May a lamp's needs come before "brighter is never later"?** A lamp that's dark has to be given more than its setting in order to start, and perhaps more than a brighter setting gives one that's already lit. No dimmer can do that and keep the rule in every half-wave. This one lights the lamp, and rule 4 has the exception.
 - **Must it ride out wide spikes right beside the crossing?** Those over 100 us can blink the light or keep it off (see README.md). The crossing and half of such a spike look just like a whole spike. Taking them for a crossing cures that, but lets dense noise keep the switch firing for seconds with no mains. This one keeps rule 2.
-- **Must it lock through a false pulse in every half-wave?** A neighbor's glitch of over 200 us keeps it from ever locking, though it doesn't disturb a lock that's made. Three random false pulses in a half-wave delay the lock by about 4 s. A looser search could settle on the neighbor, or on a faster supply.
 - **How readily should the floor rise?** Two dropouts within ten seconds raise it for good. A loose contact can cause those, and so, rarely, can two power cuts too short to lose the rhythm. Yet a setting at the very edge of what a lamp holds can blink some 20 times before two are that close. A longer memory would help the second and worsen the first, and a floor that crept back down would cost a blink now and then.
 - **Are there lamps that need over half brightness to start?** At a lower setting such a lamp stays dark, is reported missing and loses its saved floor. A higher boost would light it, but would flash a lamp that's being screwed in.
 - **Can the board's alarms be over 200 us late?** A dropout in a late half-wave isn't blamed on the lamp. With alarms up to 300 us late, an LED lamp at the lowest setting blinks every two seconds and is never learned. Learning from those would let a busy spell raise the floor for good.
@@ -26,7 +25,8 @@
 - The switch fires between 20% and 88% of the way through a half-wave, which gives 95% to 1% of full power.
 - Each direction of the detector's delay may be up to 600 us from the mean, and the mean up to 500 us either side of the crossing.
 - A supply outside about 43 to 67 Hz is no rhythm, and the light stays off. But a lock outlasts a switch to an exact odd multiple of its frequency, in phase.
-- Two opposite pulses within 200 us are a spike, and are ignored, unless they're right beside the crossing. Locking needs one whole cycle with no other false pulses.
+- Two opposite pulses within 200 us are a spike, and are ignored, unless they're right beside the crossing.
+- Two opposite pulses within 600 us, with no other within 900 us, are a glitch. Locking needs one whole cycle with no false pulses but spikes and glitches. If it had a glitch, the next six crossings have to be heard too, with nothing but spikes beside them, and `rhythm()` is `searching` until then. They count toward the 31.
 - The rhythm is also lost if more than about a third of the crossings are silent or crowded. Dense noise with no mains takes about a quarter of a second to lose it, and sometimes over half a second.
 - It follows a drift of 1 Hz a second. A much faster one loses the rhythm, which is then found again.
 - After the rhythm comes back, the light returns to its setting by itself. A fade runs on in the meantime.

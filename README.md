@@ -102,5 +102,9 @@ These hold for any pulses, any alarms and any readings of the timer.
 
 **A spike right beside the crossing can be taken for it.** Of three pulses within 200 us of each other, the closer two count as the spike. So a neighboring dimmer that switches just there can shift the firing by twice its spike's width, or a little more. Spikes of up to 100 us cost no half-waves. A wider one that keeps coming within about 450 us of the crossing's pulse can blink the light or keep it off.
 
+**A glitch has to be short, and clear of the crossings.** It's a flip of the detector's output for up to 600 us. With one in any or every half-wave, at least 1 ms from each crossing's pulse, the dimmer locks within half a second. That's only tested.
+- A flip that's over 600 us wide, or within 900 us of a crossing's pulse, spoils its half-wave for the search. Locking then needs two half-waves in a row without one, so one in every half-wave keeps the light off. Some that come in a fixed pattern do too. A lock that's already made doesn't mind them, unless they reach within 400 us of the crossing's pulse.
+- But if a flip is 900 us wide or more, and one end is within 600 us of a crossing's pulse, those two pulses are just like a glitch. With one in every half-wave, the dimmer locks onto the flip's far end, and fires that much early or late.
+
 ## What's only tested
-That it does lock and stay locked, how near the right instant it fires, how short the interrupts are, and that the floor it finds is the right one for the lamp. The tests run it against the simulator, with jitter, spikes, missing pulses, a neighboring dimmer, drift, jumps in phase, power cuts, late alarms, fades, slow currents and lamps that drop out. They also compare the loop, the table and the fades with plain versions in floating point. It hasn't been tried on real hardware. NOTES.md has the finer rules.
+That it does lock and stay locked, how near the right instant it fires, how short the interrupts are, and that the floor it finds is the right one for the lamp. The tests run it against the simulator, with jitter, spikes, glitches, missing pulses, a neighboring dimmer, drift, jumps in phase, power cuts, late alarms, fades, slow currents and lamps that drop out. They also compare the loop, the table and the fades with plain versions in floating point. It hasn't been tried on real hardware. NOTES.md has the finer rules.

@@ -3,55 +3,70 @@
 // Spikes are left out, or the search could settle on those of a neighboring dimmer, which keep time
 // as well as the crossings do. Other pulses have to be in a row, or it could settle on every third
 // crossing of a faster supply.
-import ./pll { DetectorDelay, Estimate }
-import ./pulse { Micros, Pulse, max_spike }
+//
+// Glitches may never leave three in a row, so it also guesses with those left out. But a Window
+// can't tell a glitch's pulse from a crossing's, since it may not hear the other half. So such a
+// guess stays here on trial, until lone pulses have borne it out.
+import ./burst { Burst, Grouper }
+import ./guess { Guess, Row }
+import ./pll { DetectorDelay }
+import ./pulse { Pulse }
 
 pub type Search {
-  // The last three pulses. The third may yet turn out to be the start of a spike.
-  first: Pulse? = none,
-  second: Pulse? = none,
-  third: Pulse? = none,
+  grouper: Grouper = Grouper.new(),
+  row: Row = Row.new(),
+  row_without_glitches: Row = Row.new(),
+  trial: Guess? = none,
 
-  // The pulse that the next one could turn into a spike. It's none just after a spike.
-  newest: Pulse? = none,
+  // When the last glitch ended.
+  glitch_end: Int = -1,
 
-  // When the last spike ended.
-  spike_end: Micros = 0,
+  // Whether `row` may make a guess that begins or ends with half of a glitch. With just mains and
+  // glitches, that's always wrong. But a crossing with a false pulse beside it looks like a glitch
+  // too. So one such guess is allowed after each sign that there's more than mains and glitches.
+  is_lenient: Bool = false,
 }
-  // So a guess never comes from the future, even if the timer has gone backward.
-  claim if @third is some(third) and @newest is some(newest) { third.at <= newest.at }
+  claim if @trial is some(guess) { not guess.has_passed() }
 
 pub fn Search.new() -> Search { Search {} }
 
-// Returns a guess once the three pulses before this one look like a cycle of mains. The guess is of
-// the crossing after those three, so this pulse may be the one that it expects.
-pub fn Search.hear(edit self, pulse: Pulse, delay: DetectorDelay) -> Estimate? {
-  if @newest is some(newest) and pulse.at - newest.at <= max_spike {
-    if pulse.edge != newest.edge {
-      @newest = none
-      @spike_end = pulse.at
-    }
+// The search that follows this one, if its guess doesn't settle.
+pub fn Search.retry(self) -> Search { Search { is_lenient: @is_lenient } }
 
-    return none
+// Returns a guess once the pulses before this one look like mains. The guess is of the crossing
+// after those, so this pulse may be the one that it expects.
+pub fn Search.hear(edit self, pulse: Pulse, delay: DetectorDelay) -> Guess? {
+  burst = try @grouper.hear(pulse)
+  if burst.shape is :glitch { @glitch_end = burst.last.at }
+  if burst.shape is :crowd { @is_lenient = true }
+
+  // Each branch works out at most one estimate, which keeps the interrupt short.
+  is_clean = @row.first is some(first) and first.at > @glitch_end
+  if not is_clean and @trial is some(guess) and guess.error_of(burst) is some(error) {
+    confirmed = guess.confirmed(error)
+    if confirmed?.has_passed() == true { return confirmed }
+    @trial = confirmed
+    @is_lenient = false
+  } else if is_clean or (@is_lenient and @row.first is not none) {
+    guess = @row.guess(burst, delay)
+    @is_lenient = is_clean or guess is none
+    if guess is not none { return guess }
+  } else if burst.shape is not :glitch {
+    @start_or_end_trial(burst, delay)
   }
 
-  if @newest is none {
-    if not @restores_third(pulse) { @third = pulse }
-    @newest = pulse
-    return none
-  }
-
-  @newest = pulse
-  third = try replace(edit @third, pulse)
-  second = try replace(edit @second, third)
-  first = try replace(edit @first, second)
-  Estimate.from_cycle(first, second, third, delay)
+  @row.add(burst)
+  if burst.shape is not :glitch { @row_without_glitches.add(burst) }
+  none
 }
 
-// Of three pulses close together, the closer two are the spike, as they are in a Window.
-fn Search.restores_third(self, pulse: Pulse) -> Bool {
-  third = @third else return false
-  pulse.edge == third.edge
-    and third.at <= pulse.at
-    and pulse.at - @spike_end <= @spike_end - third.at
+// Takes a burst that's no glitch, and that no trial was waiting for.
+fn Search.start_or_end_trial(edit self, burst: Burst, delay: DetectorDelay) {
+  if @trial is some(guess) {
+    if guess.is_due_by(burst) { @trial = none }
+    @is_lenient = true
+  } else if @row_without_glitches.first is not none {
+    @trial = @row_without_glitches.guess(burst, delay)
+    if @trial is none { @is_lenient = true }
+  }
 }

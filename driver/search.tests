@@ -1,3 +1,4 @@
+import ./pulse { max_spike }
 import ./window { Arrival, Window }
 
 // Gives the search a pulse at each time, rising and falling by turns. Returns the time at which its
@@ -6,7 +7,7 @@ fn first_guess(times: [Int]) -> Int? {
   var search = Search.new()
   for n, at in times {
     pulse = Pulse { edge: if n % 2 == 0 { :rising } else { :falling }, at }
-    if search.hear(pulse, 0) is some(estimate) { return estimate.expected_at() }
+    if search.hear(pulse, 0) is some(guess) { return guess.estimate.expected_at() }
   }
 
   none
@@ -60,6 +61,34 @@ test "a timer that jumps back during a spike leaves no guess in the future" {
 
 test "a long glitch only delays the guess" {
   expect first_guess([0, 4000, 5000, 10_000, 20_000, 30_000, 40_000]) == 40_000
+}
+
+// Crossings 10 ms apart, each followed by false pulses at these offsets.
+fn crossings(from: Int, to: Int, offsets: [Int]) -> List<Int> {
+  List
+    .filled_by(to - from, n => (from + n) * 10_000)
+    .flat_map(at => ([0] + offsets).map(by => at + by))
+}
+
+test "among glitches, a guess takes nine crossings" {
+  offsets = each([1000, 1600], [4000, 4201], [8400, 9000], [2000, 2300, 6000, 6300])
+  expect first_guess(crossings(0, 20, offsets)) == 90_000
+}
+
+test "a false pulse on each side of a glitch doesn't end a trial" {
+  times = crossings(0, 3, [4000, 4300]) + crossings(3, 20, [2000, 4000, 4300, 6000])
+  expect first_guess(times) == 90_000
+}
+
+test "a trial ends at a crossing that's crowded, or that has just a glitch" {
+  (fifth, guess) = each(([50_000, 50_300, 50_600], 160_000), ([50_000, 50_300], 150_000))
+  times = crossings(0, 5, [4000, 4300]) + fifth + crossings(6, 30, [4000, 4300])
+  expect first_guess(times) == guess
+}
+
+test "glitches alone give no guess" {
+  width = each(201, 300, 600)
+  expect first_guess(List.filled_by(400, n => n / 2 * 10_000 + n % 2 * width)) is none
 }
 
 test "a supply that's too fast or too slow gives no guess" {

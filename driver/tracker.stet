@@ -68,25 +68,29 @@ pub fn Tracker.hear(edit self, pulse: Pulse) {
 
   claim @heard_at() == (old self).heard_at() or @heard_at() == pulse.at
 
-  if @track is none {
-    estimate = @search.hear(pulse, @delay) else return
-    @search = Search.new()
-    @track = Track {
-      estimate,
+  if edit @track is some(track) {
+    track.hear(pulse)
+  } else if @search.hear(pulse, @delay) is some(guess) {
+    var track = Track {
+      estimate: guess.estimate,
       window: Window.new(),
-      trust: first_trust,
+      trust: first_trust + guess.confirmations,
       silence: 0,
       was_clear: false,
       is_locked: false,
       heard_at: proof_only(pulse.at),
     }
-  }
 
-  if edit @track is some(track)
-      and Error.of(pulse.at - track.estimate.expected_at()) is some(error) {
-    track.heard_at = proof_only(pulse.at)
-    track.window.hear(Arrival { is_expected: pulse.edge == track.estimate.edge, error })
+    track.hear(pulse)
+    @track = track
   }
+}
+
+// It's inlined, as Window.hear is, so that a new track's empty window costs the interrupt little.
+inline fn Track.hear(edit self, pulse: Pulse) {
+  error = Error.of(pulse.at - @estimate.expected_at()) else return
+  @heard_at = proof_only(pulse.at)
+  @window.hear(Arrival { is_expected: pulse.edge == @estimate.edge, error })
 }
 
 // Moves on to the next crossing if the window for this one has closed, and says whether it had.
@@ -126,6 +130,12 @@ pub fn Tracker.close_window(edit self, now: Micros) -> Bool {
   track = @track else return false
   if now < track.estimate.window_closes_at() { return false }
   @track = track.next()
+
+  // The search is reset here, since the pulse that ends one has enough to do.
+  if @track is none {
+    @search = if track.is_locked { Search.new() } else { @search.retry() }
+  }
+
   true
 }
 

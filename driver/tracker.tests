@@ -90,3 +90,27 @@ test "any number of stray pulses leave it as it was" (strays: List<(Edge, StrayO
   calm.cross(101, [true_pulse(101, 80)])
   expect tracker.half_wave() == calm.half_wave() and tracker.expected_at() == calm.expected_at()
 }
+
+// The half that it hears looks like a crossing, and may make its first guess wrong.
+test "started in the middle of a glitch, it still locks by the 45th crossing" {
+  every = each(1, 2, 3, 4)
+  for ends in 2100..=8900 by 100 {
+    var tracker = Tracker.new(200)
+    for n in 1..=45 {
+      crossing = true_pulse(n)
+      var pulses: List<Pulse> = [crossing]
+      if (n - 1) % every == 0 {
+        pulses.push(Pulse { edge: crossing.edge.opposite(), at: n * 10_000 + ends - 600 })
+        pulses.push(Pulse { edge: crossing.edge, at: n * 10_000 + ends })
+      }
+
+      for heard in pulses[if n == 1 { 2 } else { 0 }..] {
+        while tracker.close_window(heard.at) {}
+        tracker.hear(heard)
+      }
+    }
+
+    while tracker.close_window(455_000) {}
+    expect tracker.rhythm() == :locked and tracker.half_wave()?.start == 450_000
+  }
+}

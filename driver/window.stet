@@ -32,7 +32,7 @@ pub fn Window.new() -> Window { Window {} }
 // outside. If that counted, a neighboring dimmer that fired just there would keep the light off.
 fn Arrival.counts(self) -> Bool { @is_expected or @error.abs() <= half_window - max_spike }
 
-pub fn Window.hear(edit self, arrival: Arrival) {
+pub inline fn Window.hear(edit self, arrival: Arrival) {
   if @newest is some(newest) and arrival.error - newest.error <= max_spike {
     if arrival.is_expected == newest.is_expected { return }
     if newest.counts() {

@@ -137,3 +137,70 @@ test "it isn't misled by a glitch that only comes every few half-waves" {
     }
   }
 }
+
+type NoiseRate = Int where 0 <= it <= 6
+type CutLength = Int where 80 <= it <= 200
+
+test "whatever the detector picks up in a power cut, it's back within half a second" (
+  pattern: Pattern,
+  strays: NoiseRate,
+  has_glitches: Bool,
+  length: CutLength,
+  seed: u8,
+) {
+  var bench = bench_at_30_000(World {}, seed)
+  before = bench.run(100)[70..]
+  cut = World { has_power: false, strays: F64(strays) }
+  bench.world = if has_glitches { with_glitch(cut, 4000, 300) } else { cut }
+  _ = bench.run(length)
+  bench.world = World {}
+  expect_alike(run_pattern(edit bench, pattern, length, length + 80)[50..], before)
+}
+
+// Its near end and the crossing look like a glitch, and its far end like a crossing.
+test "it locks with a wide flip right beside every third crossing" {
+  (begins, width) = each((500, 1200), (8400, 1200), (500, 2000), (7600, 2000))
+  start = each(0..6)
+  var bench = bench_at_30_000(World {}), calm = bench_at_30_000(World {})
+  half_waves = List.filled_by(200, n => {
+    bench.world = if (n + start) % 3 == 0 { with_glitch(World {}, begins, width) } else { World {} }
+    bench.run(1)[0]
+  })
+
+  expect_alike(half_waves[150..], calm.run(200)[150..])
+}
+
+// README.md gives these limits. Each pulse is 200 us after its crossing.
+test "a flip in every half-wave keeps the light off if it's too wide or too near" {
+  world = World { rising_delay: 200, falling_delay: 200, jitter: 0 }
+  (begins, width, locks) = each(
+    (4000, 600, true),
+    (4000, 602, false),
+    (4000, 2000, false),
+    (1101, 300, true),
+    (1098, 300, false),
+    (500, 300, false),
+    (8999, 300, true),
+    (9002, 300, false),
+  )
+
+  var bench = bench_at_30_000(with_glitch(world, begins, width))
+  expect bench.run(300).any(wave => wave.is_lit) == locks
+}
+
+test "the far end of a wide flip right beside every crossing is taken for the crossing" {
+  world = World { rising_delay: 200, falling_delay: 200, jitter: 0 }
+  var bench = bench_at_30_000(with_glitch(world, 500, 1000)), calm = bench_at_30_000(world)
+  expect (bench.run(100)[99].firings[0] - calm.run(100)[99].firings[0]).round() == 1300.0
+}
+
+// Its pulses are about as far apart as a glitch's, or as the pause that ends a burst.
+test "a fast supply is never taken for crossings with glitches between them" {
+  gap = each(600.0, 900.0)
+  jitter = each(0, 20)
+  for hundredths in -100..=100 by 2 {
+    hertz = 500_000.0 / (gap + F64(hundredths) / 100.0)
+    var bench = bench_at_30_000(World { hertz, rising_delay: 200, falling_delay: 200, jitter })
+    expect_never_locks(edit bench, 1000)
+  }
+}
