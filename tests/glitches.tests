@@ -67,6 +67,13 @@ test "glitches alone never start it" {
   expect_never_locks(edit bench, 6000)
 }
 
+// A stray can cancel one pulse of a glitch, and leave the other looking like a crossing.
+test "a neighbor's glitch and stray pulses never start it in a power cut" {
+  world = with_glitch(World { has_power: false, strays: 1.0, poll_interval: 1_000_000 }, 4000, 600)
+  var bench = bench_at_30_000(world, each(0..10))
+  expect_never_locks(edit bench, 6000)
+}
+
 test "a supply that's too fast never starts it, with or without glitches" {
   world = World { hertz: each(100.0, 150.0, 400.0), neighbor: each(none, 0.5) }
   var bench = bench_at_30_000(World { ..world, spike_width: each(300, 600) })
