@@ -164,6 +164,28 @@ test "whatever the detector picks up in a power cut, it's back within half a sec
   expect_alike(run_pattern(edit bench, pattern, length, length + 80)[50..], before)
 }
 
+type GlitchWidth = Int where 201 <= it <= 600
+type Tenths = Int where 3 <= it <= 40
+
+test "with no mains, no steady glitch and no mix of noise makes a rhythm" (
+  hertz: Hertz,
+  width: GlitchWidth,
+  strays: Tenths,
+  spikes: NoiseRate,
+  seed: u8,
+) {
+  world = World {
+    hertz: F64(hertz),
+    has_power: false,
+    strays: F64(strays) / 10.0,
+    spikes: F64(spikes) / 10.0,
+    poll_interval: 1_000_000,
+  }
+
+  var bench = bench_at_30_000(with_glitch(world, 4000, width), seed)
+  expect_never_locks(edit bench, 6000)
+}
+
 // Its near end and the crossing look like a glitch, and its far end like a crossing.
 test "it locks with a wide flip right beside every third crossing" {
   (begins, width) = each((500, 1200), (8400, 1200), (500, 2000), (7600, 2000))
