@@ -1,6 +1,8 @@
 # Notes
 
 ## Open questions about the spec
+- **May a pulse outside the window count against the rhythm?** Today it changes nothing, so once there's an estimate, the two pulses of a steady glitch can pass by turns for crossings. With no mains, such a glitch then keeps the switch firing. The search guards against making that estimate, but three ways to it are left (see README.md): the glitch begins just where the crossings were, stray pulses hide it as the search begins, or it's over 600 us wide and there are strays. Counting those pulses would cure it, and would give up the proof that stray pulses do nothing.
+- **Must it refuse a fast supply whose pulses go missing?** If two pulses in three go missing for a whole cycle, 150 Hz looks like 50 Hz, and the lock then lasts. With 2% missing that takes an hour or two, and with 10%, about a minute. Timing the pulses that aren't mains would cure it, but the pulse interrupt has only 10 instructions to spare.
 - **When is the rhythm lost?** The spec doesn't say. Stopping at the first missing pulse would make the lamp blink, so the dimmer fires on its estimate through four silent crossings and stops at the fifth. If the mains jumps in phase, those firings are mistimed, and a true half-wave can get more than one, as rule 1 says. The lowest setting can then flash at full power for 50 ms. Until a pulse comes, nothing tells such a jump from a missed pulse. Is that the right trade?
 - **May a lamp's needs come before "brighter is never later"?** A lamp that's dark has to be given more than its setting in order to start, and perhaps more than a brighter setting gives one that's already lit. No dimmer can do that and keep the rule in every half-wave. This one lights the lamp, and rule 4 has the exception.
 - **Must it ride out wide spikes right beside the crossing?** Those over 100 us can blink the light or keep it off (see README.md). The crossing and half of such a spike look just like a whole spike. Taking them for a crossing cures that, but lets dense noise keep the switch firing for seconds with no mains. This one keeps rule 2.
@@ -20,13 +22,14 @@
 7. Repeating the request for a fade that's under way, with the same target and duration, never changes the light.
 8. A lamp that's being screwed in teaches nothing about its floor. It counts as missing until it has been lit for 100 half-waves in a row.
 9. Once locked, the dimmer keeps the detector's jitter out of the light, however many pulses have gone missing. A pulse moves the estimated crossing by an eighth of its error.
+10. Noise and glitches alone never make a rhythm, and nor does a supply that's too fast or too slow. The first two open questions say where that falls short.
 
 ## Other rules
 - The switch fires between 20% and 88% of the way through a half-wave, which gives 95% to 1% of full power.
 - Each direction of the detector's delay may be up to 600 us from the mean, and the mean up to 500 us either side of the crossing.
 - A supply outside about 43 to 67 Hz is no rhythm, and the light stays off. But a lock outlasts a switch to an exact odd multiple of its frequency, in phase.
 - Two opposite pulses within 200 us are a spike, and are ignored, unless they're right beside the crossing.
-- Two opposite pulses within 600 us, with no other within 900 us, are a glitch. Locking needs one whole cycle with no false pulses but spikes and glitches. If it had a glitch, the next six crossings have to be heard too, with nothing but spikes beside them, and `rhythm()` is `searching` until then. They count toward the 31.
+- Two opposite pulses within 600 us, with no other within 900 us, are a glitch. Locking needs one whole cycle with no false pulses but spikes and glitches. If it had a glitch, or three glitches have come at an even pace in the last second, the next six crossings have to be heard too, with nothing but spikes beside them, and `rhythm()` is `searching` until then. They count toward the 31.
 - The rhythm is also lost if more than about a third of the crossings are silent or crowded. Dense noise with no mains takes about a quarter of a second to lose it, and sometimes over half a second.
 - It follows a drift of 1 Hz a second. A much faster one loses the rhythm, which is then found again.
 - After the rhythm comes back, the light returns to its setting by itself. A fade runs on in the meantime.

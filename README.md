@@ -71,7 +71,7 @@ A half-wave takes one pulse and three alarms. On x86-64, neither handler has a l
 ## What's proved
 These hold for any pulses, any alarms and any readings of the timer.
 - **At most one firing in a half-wave.** Between any two firings lies an estimated crossing, at least 500 us from both. So it holds of true half-waves while the estimate is within 500 us of the true crossings, which is only tested, and isn't so after a jump in phase (see below).
-- **No firing without the rhythm.** The switch fires only while the rhythm is locked, and never 60 ms or more after the last pulse. That noise alone can't make or keep a lock is only tested.
+- **No firing without the rhythm.** The switch fires only while the rhythm is locked, and never 60 ms or more after the last pulse. That noise and glitches alone can't make or keep a lock is only tested, and has limits (see below).
 - **Stray pulses do nothing.** Once there's an estimate, a pulse more than 400 us from its expected time changes nothing at all.
 - **A clear crossing keeps the rhythm.** From 45 to 65 Hz, a crossing with just the expected pulse in its window never loses it. Sorting pulses from spikes is only tested.
 - **Jitter is damped.** Once locked, a pulse moves the estimated crossing by an eighth of its error, and the half-wave's length by a 64th, to within 2 us, however many pulses have gone missing. How much of a long run of jitter reaches the light is only tested.
@@ -105,6 +105,13 @@ These hold for any pulses, any alarms and any readings of the timer.
 **A glitch has to be short, and clear of the crossings.** It's a flip of the detector's output for up to 600 us. With one in any or every half-wave, at least 1 ms from each crossing's pulse, the dimmer locks within half a second. That's only tested.
 - A flip that's over 600 us wide, or within 900 us of a crossing's pulse, spoils its half-wave for the search. Locking then needs two half-waves in a row without one, so one in every half-wave keeps the light off. Some that come in a fixed pattern do too. A lock that's already made doesn't mind them, unless they reach within 400 us of the crossing's pulse.
 - But if a flip is 900 us wide or more, and one end is within 600 us of a crossing's pulse, those two pulses are just like a glitch. With one in every half-wave, the dimmer locks onto the flip's far end, and fires that much early or late.
+
+**A steady glitch can pass for mains that isn't there.** Once there's an estimate, a glitch's first and second pulses can be taken by turns for the crossings of a lopsided detector, and the switch goes on firing. Glitches alone never make that estimate. But with a glitch every half-wave and no mains:
+- A lock can outlast the power cut, if the glitch's pulses come just where the crossings' were.
+- Stray pulses can hide the glitch in the first few half-waves of a search, before it's seen to keep time. With one stray in a half-wave, that made a lock in about one search in 2,000.
+- A flip of over 600 us isn't known for a glitch. With one stray in a half-wave, it makes a lock in a minute or two.
+
+**Missing pulses can make a fast supply look like mains.** If two in three go missing for a whole cycle, a supply of 150 Hz is locked onto as 50 Hz.
 
 ## What's only tested
 That it does lock and stay locked, how near the right instant it fires, how short the interrupts are, and that the floor it finds is the right one for the lamp. The tests run it against the simulator, with jitter, spikes, glitches, missing pulses, a neighboring dimmer, drift, jumps in phase, power cuts, late alarms, fades, slow currents and lamps that drop out. They also compare the loop, the table and the fades with plain versions in floating point. It hasn't been tried on real hardware. NOTES.md has the finer rules.

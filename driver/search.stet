@@ -9,6 +9,7 @@
 // guess stays here on trial, until lone pulses have borne it out.
 import ./burst { Burst, Grouper }
 import ./guess { Guess, Row }
+import ./neighbor { Neighbor }
 import ./pll { DetectorDelay }
 import ./pulse { Pulse }
 
@@ -17,6 +18,7 @@ pub type Search {
   row: Row = Row.new(),
   row_without_glitches: Row = Row.new(),
   trial: Guess? = none,
+  neighbor: Neighbor = Neighbor.new(),
 
   // When the last glitch ended.
   glitch_end: Int = -1,
@@ -31,32 +33,43 @@ pub type Search {
 pub fn Search.new() -> Search { Search {} }
 
 // The search that follows this one, if its guess doesn't settle.
-pub fn Search.retry(self) -> Search { Search { is_lenient: @is_lenient } }
+pub fn Search.retry(self) -> Search { Search { neighbor: @neighbor, is_lenient: @is_lenient } }
 
 // Returns a guess once the pulses before this one look like mains. The guess is of the crossing
 // after those, so this pulse may be the one that it expects.
 pub fn Search.hear(edit self, pulse: Pulse, delay: DetectorDelay) -> Guess? {
   burst = try @grouper.hear(pulse)
-  if burst.shape is :glitch { @glitch_end = burst.last.at }
   if burst.shape is :crowd { @is_lenient = true }
 
   // Each branch works out at most one estimate, which keeps the interrupt short.
-  is_clean = @row.first is some(first) and first.at > @glitch_end
-  if not is_clean and @trial is some(guess) and guess.error_of(burst) is some(error) {
-    confirmed = guess.confirmed(error)
-    if confirmed?.has_passed() == true { return confirmed }
-    @trial = confirmed
-    @is_lenient = false
-  } else if is_clean or (@is_lenient and @row.first is not none) {
-    guess = @row.guess(burst, delay)
-    @is_lenient = is_clean or guess is none
-    if guess is not none { return guess }
-  } else if burst.shape is not :glitch {
-    @start_or_end_trial(burst, delay)
+  if burst.shape is :glitch {
+    @glitch_end = burst.last.at
+    @neighbor.hear_glitch(burst.first.at)
+    if @is_lenient and @row.guess(burst, delay) is some(guess) {
+      @is_lenient = false
+      return guess
+    }
+  } else {
+    is_clean = @row.first is some(first) and first.at > @glitch_end
+    if not is_clean and @trial is some(guess) and guess.error_of(burst) is some(error) {
+      confirmed = guess.confirmed(error)
+      if confirmed?.has_passed() == true { return confirmed }
+      @trial = confirmed
+      @is_lenient = false
+    } else if is_clean or (@is_lenient and @row.first is not none) {
+      guess = @row.guess(burst, delay)
+      @is_lenient = is_clean or guess is none
+      if guess is not none { return guess }
+    } else {
+      @start_or_end_trial(burst, delay)
+    }
+
+    @row_without_glitches.add(burst)
   }
 
-  @row.add(burst)
-  if burst.shape is not :glitch { @row_without_glitches.add(burst) }
+  // Noise can cancel one pulse of a glitch, and three such leftovers look like mains. So while
+  // glitches keep time, every guess has to stand trial.
+  if @neighbor.is_about(burst.first.at) { @row = Row.new() } else { @row.add(burst) }
   none
 }
 

@@ -86,6 +86,12 @@ test "a trial ends at a crossing that's crowded, or that has just a glitch" {
   expect first_guess(times) == guess
 }
 
+test "for a second after glitches have kept time, even a clean cycle has to stand trial" {
+  (from, guess) = each((3, 120_000), (110, 1_130_000))
+  glitches = [4000, 14_000, 24_000].flat_map(at => [at, at + 300])
+  expect first_guess(glitches + crossings(from, from + 20, [])) == guess
+}
+
 test "glitches alone give no guess" {
   width = each(201, 300, 600)
   expect first_guess(List.filled_by(400, n => n / 2 * 10_000 + n % 2 * width)) is none
