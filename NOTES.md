@@ -3,28 +3,25 @@
 ## Open questions about the spec
 - **May a pulse outside the window count against the rhythm?** Today it changes nothing, so once there's an estimate, the two pulses of a steady glitch can pass by turns for crossings. With no mains, such a glitch then keeps the switch firing. The search guards against making that estimate, but three ways to it are left (see README.md): the glitch begins just where the crossings were, stray pulses hide it as the search begins, or it's over 600 us wide and there are strays. Counting those pulses would cure it, and would give up the proof that stray pulses do nothing.
 - **Must it refuse a fast supply whose pulses go missing?** If two pulses in three go missing for a whole cycle, 150 Hz looks like 50 Hz, and the lock then lasts. With 2% missing that takes an hour or two, and with 10%, about a minute. Timing the pulses that aren't mains would cure it, but the pulse interrupt has only 10 instructions to spare.
-- **When is the rhythm lost?** The spec doesn't say. Stopping at the first missing pulse would make the lamp blink, so the dimmer fires on its estimate through four silent crossings and stops at the fifth. If the mains jumps in phase, those firings are mistimed, and a true half-wave can get more than one, as rule 1 says. The lowest setting can then flash at full power for 50 ms. Until a pulse comes, nothing tells such a jump from a missed pulse. Is that the right trade?
-- **May a lamp's needs come before "brighter is never later"?** A lamp that's dark has to be given more than its setting in order to start, and perhaps more than a brighter setting gives one that's already lit. No dimmer can do that and keep the rule in every half-wave. This one lights the lamp, and rule 4 has the exception.
-- **Must it ride out wide spikes right beside the crossing?** Those over 100 us can blink the light or keep it off (see README.md). The crossing and half of such a spike look just like a whole spike. Taking them for a crossing cures that, but lets dense noise keep the switch firing for seconds with no mains. This one keeps rule 2.
-- **How readily should the floor rise?** Two dropouts within ten seconds raise it for good. A loose contact can cause those, and so, rarely, can two power cuts too short to lose the rhythm. Yet a setting at the very edge of what a lamp holds can blink some 20 times before two are that close. A longer memory would help the second and worsen the first, and a floor that crept back down would cost a blink now and then.
-- **Are there lamps that need over half brightness to start?** At a lower setting such a lamp stays dark, is reported missing and loses its saved floor. A higher boost would light it, but would flash a lamp that's being screwed in.
-- **Can the board's alarms be over 200 us late?** A dropout in a late half-wave isn't blamed on the lamp. With alarms up to 300 us late, an LED lamp at the lowest setting blinks every two seconds and is never learned. Learning from those would let a busy spell raise the floor for good.
-- **Is "each lamp" one lamp at a time?** It's taken so, since the spec gives the dimmer one switch. A board with several switches uses a Dimmer for each.
-- **Who knows the detector's mean delay?** The pulses show how lopsided the delay is, and that part is learned. Nothing in them shows the part that both directions share, so the caller gives it.
 
 ## Rules that must always hold
 1. The switch fires at most once in a half-wave, as the dimmer estimates it. That's once in a true half-wave too, while the estimate is within 500 us of the true crossings. Only a jump of over 400 us in phase, or a sudden change of frequency, may put more in one, and only until the rhythm is lost.
-2. The switch never fires while the rhythm is lost.
+2. The switch never fires while the rhythm is lost. Not firing without mains comes before riding out wide spikes right beside the crossing, so those over 100 us can blink the light or keep it off.
 3. A pulse outside the expected window doesn't move the estimate.
-4. At a steady frequency, a brighter setting never fires later than a dimmer one. The one exception is while the dimmer one's lamp is held above the brighter one's level, by a boost or by a higher floor.
+4. At a steady frequency, a brighter setting never fires later than a dimmer one. A lamp's needs come first, so the one exception is while the dimmer one's lamp is held above the brighter one's level, by a boost or by a higher floor.
 5. A light that's off stays off, and one that's on is never driven below the lowest level learned for its lamp. A new floor counts from the next half-wave, as a new setting does.
 6. An interrupt takes a few operations (at most 250 instructions on x86-64), however slow the fade, and never crashes or allocates.
 7. Repeating the request for a fade that's under way, with the same target and duration, never changes the light.
 8. A lamp that's being screwed in teaches nothing about its floor. It counts as missing until it has been lit for 100 half-waves in a row.
 9. Once locked, the dimmer keeps the detector's jitter out of the light, however many pulses have gone missing. A pulse moves the estimated crossing by an eighth of its error.
-10. Noise and glitches alone never make a rhythm, and nor does a supply that's too fast or too slow. The first two open questions say where that falls short.
+10. Noise and glitches alone never make a rhythm, and nor does a supply that's too fast or too slow. The open questions say where that falls short.
+11. The dimmer never takes a lamp past half brightness unasked. So at a lower setting, a lamp that needs more than that to start stays dark, is reported missing and loses its saved floor.
 
 ## Other rules
+- A Dimmer has one lamp. A board with several switches uses a Dimmer for each.
+- The caller gives the detector's mean delay, since nothing in the pulses shows it. Only how lopsided it is gets learned.
+- The board must keep its alarms under 200 us late. Otherwise an LED lamp at the lowest setting can go on blinking, and never be learned.
+- The dimmer fires on its estimate through four silent crossings, and the rhythm is lost at the fifth. After a jump in phase those firings are mistimed, and the lowest setting can flash at full power for 50 ms.
 - The switch fires between 20% and 88% of the way through a half-wave, which gives 95% to 1% of full power.
 - Each direction of the detector's delay may be up to 600 us from the mean, and the mean up to 500 us either side of the crossing.
 - A supply outside about 43 to 67 Hz is no rhythm, and the light stays off. But a lock outlasts a switch to an exact odd multiple of its frequency, in phase.
@@ -35,7 +32,7 @@
 - After the rhythm comes back, the light returns to its setting by itself. A fade runs on in the meantime.
 - A firing whose alarm is late still happens, unless it's within 500 us of the next crossing.
 - A lamp that's dark is boosted, up to half brightness, until it lights, and is then let down over a second or two. So for a moment it can be brighter than its setting.
-- The floor rises when the lamp goes out twice at about one level, unless it has held that level or a lower one for 1,000 half-waves between. So a new lamp usually blinks twice, or three times after a quick fade. A loose contact that does the same is taken for a lamp that can't hold, until `set_floor(0)`.
+- The floor rises when the lamp goes out twice at about one level, unless it has held that level or a lower one for 1,000 half-waves between. So a new lamp usually blinks twice, or three times after a quick fade. A loose contact that does the same is taken for a lamp that can't hold, until `set_floor(0)`. A setting at the very edge of what a lamp holds can blink some 20 times before two dropouts are that close.
 - The floor is at most half brightness. All settings from 1 up to the floor look the same, and those above it never change.
 - The floor never falls by itself, unless the lamp is missing for 100 half-waves with the light on. Then it's forgotten. After changing a lamp with the light off, call `set_floor(0)`.
 - The current is sampled once in a half-wave, 200 us after the firing.

@@ -19,7 +19,7 @@ fn main() {
 ```
 
 ## On a board
-Provide the `Board` port, and make three calls. The detector's output has to be high for one half-wave and low for the next, `has_current` has to show a lit lamp within 200 us of a firing, and alarms should be under 200 us late, or the lamp may never be learned.
+Provide the `Board` port, and make three calls. A Dimmer drives one lamp. The detector's output has to be high for one half-wave and low for the next, `has_current` has to show a lit lamp within 200 us of a firing, and alarms have to be under 200 us late, or the lamp may never be learned.
 ```stet
 import home/dimmer { Board, Dimmer, Edge, Micros }
 
