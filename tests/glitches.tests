@@ -148,20 +148,34 @@ test "it isn't misled by a glitch that only comes every few half-waves" {
 type NoiseRate = Int where 0 <= it <= 6
 type CutLength = Int where 80 <= it <= 200
 
-test "whatever the detector picks up in a power cut, it's back within half a second" (
+fn expect_back_after(cut: World, length: Size, pattern: [Glitch?], seed: Int) {
+  var bench = bench_at_30_000(World {}, seed)
+  before = bench.run(100)[70..]
+  bench.world = cut
+  _ = bench.run(length)
+  bench.world = World {}
+  expect_alike(run_pattern(edit bench, pattern, length, length + 80)[50..], before)
+}
+
+test "with stray pulses and glitches in a power cut, it's back within half a second" (
   pattern: Pattern,
   strays: NoiseRate,
   has_glitches: Bool,
   length: CutLength,
   seed: u8,
 ) {
-  var bench = bench_at_30_000(World {}, seed)
-  before = bench.run(100)[70..]
   cut = World { has_power: false, strays: F64(strays) }
-  bench.world = if has_glitches { with_glitch(cut, 4000, 300) } else { cut }
-  _ = bench.run(length)
-  bench.world = World {}
-  expect_alike(run_pattern(edit bench, pattern, length, length + 80)[50..], before)
+  expect_back_after(
+    if has_glitches { with_glitch(cut, 4000, 300) } else { cut },
+    length,
+    pattern,
+    seed,
+  )
+}
+
+test "a power cut's last stray and the first glitch after it don't make a guess" {
+  pattern: List<Glitch?> = [none, Glitch { place: 98, width: 201 }]
+  expect_back_after(World { has_power: false, strays: 3.0 }, 128, pattern, 30)
 }
 
 type GlitchWidth = Int where 201 <= it <= 600
