@@ -1,8 +1,9 @@
 # Notes
 
 ## Open questions about the spec
-- **May a pulse outside the window count against the rhythm?** Today it changes nothing, so once there's an estimate, the two pulses of a steady glitch can pass by turns for crossings. With no mains, such a glitch then keeps the switch firing. The search guards against making that estimate, but three ways to it are left (see README.md): the glitch begins just where the crossings were, stray pulses hide it as the search begins, or it's over 600 us wide and there are strays. Counting those pulses would cure it, and would give up the proof that stray pulses do nothing.
-- **Must it refuse a fast supply whose pulses go missing?** If two pulses in three go missing for a whole cycle, 150 Hz looks like 50 Hz, and the lock then lasts. With 2% missing that takes an hour or two, and with 10%, about a minute. Timing the pulses that aren't mains would cure it, but the pulse interrupt has only 10 instructions to spare.
+- **May a pulse outside the window count against the rhythm?** Today it changes nothing, so once there's an estimate, the two pulses of a steady glitch can pass by turns for crossings. With no mains, such a glitch then keeps the switch firing. The search guards against making that estimate, but three ways to it are left (see README.md): the glitch begins just where the crossings were, stray pulses hide it as the search begins, or it's over 600 us wide and there are strays. Strays just before the power returns can also, very rarely, lock it onto the glitch in place of the mains. Counting those pulses would cure it, and would give up the proof that stray pulses do nothing.
+- **Must it refuse a fast supply whose pulses go missing?** If two pulses in three go missing for a whole cycle, 150 Hz looks like 50 Hz, and the lock then lasts. With 2% missing that takes an hour or two, and with 10%, about a minute. Timing the pulses that aren't mains would cure it, but the pulse interrupt has only about 10 instructions to spare.
+- **May a wide flip right beside the crossing be taken for a glitch?** If one of 900 us or more ends within 600 us of the crossing's pulse, nothing tells it from a glitch that the dimmer must lock through. So with one in every half-wave, it locks onto the flip's far end. Flips beside the crossing that come in a fixed pattern of half-waves can keep the light off, and whether they do depends on when the search begins.
 
 ## Rules that must always hold
 1. The switch fires at most once in a half-wave, as the dimmer estimates it. That's once in a true half-wave too, while the estimate is within 500 us of the true crossings. Only a jump of over 400 us in phase, or a sudden change of frequency, may put more in one, and only until the rhythm is lost.

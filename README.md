@@ -80,7 +80,7 @@ These hold for any pulses, any alarms and any readings of the timer.
 - **Off stays off.** The switch never fires while the brightness is 0. After `set_brightness(0)`, only `set_brightness` or `fade_to` can change that.
 - **On keeps to the floor.** The level is the highest of the setting, the floor and the boost, and neither of those last two is over half brightness. A firing that's already planned keeps its time, so a new level counts from the next half-wave.
 - **`set_floor` replaces the floor,** with a higher or a lower one, and ends any boost. Otherwise the floor rises only for a dropout, and falls only when the lamp is missing. Recognizing a dropout or a missing lamp is only tested.
-- **A lamp that's being screwed in teaches nothing.** While the lamp counts as missing, the floor stays 0 and no dropout is remembered.
+- **A lamp that's being screwed in teaches nothing.** While the lamp counts as missing, the floor stays 0 and no dropout is remembered. When it stops counting as missing is only tested.
 - **Nothing is learned without the rhythm.** A `poll` then leaves the floor alone, ends any boost and forgets a single dropout.
 - **A boost is let down slowly.** No reading lowers it by more than 128.
 - **The current is read 200 to 400 us after a firing,** and only if that firing was at most 200 us late. A reading is learned from at most once, and only if the crossings at both ends of its half-wave were clear.
@@ -102,13 +102,15 @@ These hold for any pulses, any alarms and any readings of the timer.
 
 **A spike right beside the crossing can be taken for it.** Of three pulses within 200 us of each other, the closer two count as the spike. So a neighboring dimmer that switches just there can shift the firing by twice its spike's width, or a little more. Spikes of up to 100 us cost no half-waves. A wider one that keeps coming within about 450 us of the crossing's pulse can blink the light or keep it off.
 
-**A glitch has to be short, and clear of the crossings.** It's a flip of the detector's output for up to 600 us. With one in any or every half-wave, at least 1 ms from each crossing's pulse, the dimmer locks within half a second. That's only tested.
-- A flip that's over 600 us wide, or within 900 us of a crossing's pulse, spoils its half-wave for the search. Locking then needs two half-waves in a row without one, so one in every half-wave keeps the light off. Some that come in a fixed pattern do too. A lock that's already made doesn't mind them, unless they reach within 400 us of the crossing's pulse.
+**A glitch has to be short, and clear of the crossings.** It's a flip of the detector's output for up to 600 us. With one in any or every half-wave, at least 1 ms from each crossing's pulse, the dimmer locks onto the true crossings within half a second. That's only tested.
+- A flip that's over 600 us wide, or that's wider than a spike and within 900 us of a crossing's pulse, can spoil its half-wave for the search. Locking needs two half-waves in a row that aren't spoiled, so such a flip can keep the light off if it comes in every half-wave, or in a fixed pattern. A lock that's already made doesn't mind it, unless it comes within 400 us of the crossing's pulse.
 - But if a flip is 900 us wide or more, and one end is within 600 us of a crossing's pulse, those two pulses are just like a glitch. With one in every half-wave, the dimmer locks onto the flip's far end, and fires that much early or late.
+- If stray pulses go on until the power comes back, a guess that they've made can settle on the glitch. With one stray in a half-wave, that happened after about one power cut in 25,000.
+- With a detector at its very limit of 600 us from the mean, jitter can make a lock a little late, with or without glitches.
 
 **A steady glitch can pass for mains that isn't there.** Once there's an estimate, a glitch's first and second pulses can be taken by turns for the crossings of a lopsided detector, and the switch goes on firing. Glitches alone never make that estimate. But with a glitch every half-wave and no mains:
 - A lock can outlast the power cut, if the glitch's pulses come just where the crossings' were.
-- Stray pulses can hide the glitch in the first few half-waves of a search, before it's seen to keep time. With one stray in a half-wave, that made a lock in about one search in 2,000.
+- Stray pulses can hide the glitch in the first few half-waves of a search, before it's seen to keep time. With one stray in a half-wave, that made a lock in about one search in 10,000.
 - A flip of over 600 us isn't known for a glitch. With one stray in a half-wave, it makes a lock in a minute or two.
 
 **Missing pulses can make a fast supply look like mains.** If two in three go missing for a whole cycle, a supply of 150 Hz is locked onto as 50 Hz.

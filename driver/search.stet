@@ -13,6 +13,17 @@ import ./neighbor { Neighbor }
 import ./pll { DetectorDelay }
 import ./pulse { Pulse }
 
+// A crossing with a false pulse beside it looks like a glitch too. So when this many glitches have
+// come in a run, a guess may begin or end with half of one. Mains that has only glitches is found
+// sooner than that, and so is a neighbor that keeps time. A cycle that ends in a crowd needn't
+// wait, since glitches alone don't make crowds.
+const patience = 13
+
+// A run of glitches ends after this many microseconds without one.
+const max_lull = 150_000
+
+type Run = Int where 0 <= it <= patience
+
 pub type Search {
   grouper: Grouper = Grouper.new(),
   row: Row = Row.new(),
@@ -20,33 +31,29 @@ pub type Search {
   trial: Guess? = none,
   neighbor: Neighbor = Neighbor.new(),
 
-  // When the last glitch ended.
+  // When the last glitch ended, and how many its run has had.
   glitch_end: Int = -1,
-
-  // Whether `row` may make a guess that begins or ends with half of a glitch. With just mains and
-  // glitches, that's always wrong. But a crossing with a false pulse beside it looks like a glitch
-  // too. So one such guess is allowed after each sign that there's more than mains and glitches.
-  is_lenient: Bool = false,
+  run: Run = 0,
 }
   claim if @trial is some(guess) { not guess.has_passed() }
 
 pub fn Search.new() -> Search { Search {} }
 
 // The search that follows this one, if its guess doesn't settle.
-pub fn Search.retry(self) -> Search { Search { neighbor: @neighbor, is_lenient: @is_lenient } }
+pub fn Search.retry(self) -> Search {
+  Search { neighbor: @neighbor, glitch_end: @glitch_end, run: @run }
+}
 
 // Returns a guess once the pulses before this one look like mains. The guess is of the crossing
 // after those, so this pulse may be the one that it expects.
 pub fn Search.hear(edit self, pulse: Pulse, delay: DetectorDelay) -> Guess? {
   burst = try @grouper.hear(pulse)
-  if burst.shape is :crowd { @is_lenient = true }
 
   // Each branch works out at most one estimate, which keeps the interrupt short.
   if burst.shape is :glitch {
-    @glitch_end = burst.last.at
-    @neighbor.hear_glitch(burst.first.at)
-    if @is_lenient and @row.guess(burst, delay) is some(guess) {
-      @is_lenient = false
+    @note_glitch(burst)
+    if @run == patience and @row.guess(burst, delay) is some(guess) {
+      @run = 0
       return guess
     }
   } else {
@@ -55,13 +62,15 @@ pub fn Search.hear(edit self, pulse: Pulse, delay: DetectorDelay) -> Guess? {
       confirmed = guess.confirmed(error)
       if confirmed?.has_passed() == true { return confirmed }
       @trial = confirmed
-      @is_lenient = false
-    } else if is_clean or (@is_lenient and @row.first is not none) {
-      guess = @row.guess(burst, delay)
-      @is_lenient = is_clean or guess is none
-      if guess is not none { return guess }
+    } else if @row.first is not none and (is_clean or @run == patience or burst.shape is :crowd) {
+      if @row.guess(burst, delay) is some(guess) {
+        if not is_clean { @run = 0 }
+        return guess
+      }
+    } else if @trial is some(guess) {
+      if guess.is_due_by(burst) { @trial = none }
     } else {
-      @start_or_end_trial(burst, delay)
+      @trial = @row_without_glitches.guess(burst, delay)
     }
 
     @row_without_glitches.add(burst)
@@ -73,13 +82,8 @@ pub fn Search.hear(edit self, pulse: Pulse, delay: DetectorDelay) -> Guess? {
   none
 }
 
-// Takes a burst that's no glitch, and that no trial was waiting for.
-fn Search.start_or_end_trial(edit self, burst: Burst, delay: DetectorDelay) {
-  if @trial is some(guess) {
-    if guess.is_due_by(burst) { @trial = none }
-    @is_lenient = true
-  } else if @row_without_glitches.first is not none {
-    @trial = @row_without_glitches.guess(burst, delay)
-    if @trial is none { @is_lenient = true }
-  }
+fn Search.note_glitch(edit self, glitch: Burst) {
+  @run = if glitch.first.at - max_lull > @glitch_end { 1 } else { min(@run + 1, patience) }
+  @glitch_end = glitch.last.at
+  @neighbor.hear_glitch(glitch.first.at)
 }

@@ -92,6 +92,29 @@ test "for a second after glitches have kept time, even a clean cycle has to stan
   expect first_guess(glitches + crossings(from, from + 20, [])) == guess
 }
 
+test "a clean cycle doesn't wait for a trial that's under way" {
+  expect first_guess(crossings(0, 1, [4000, 4300]) + crossings(1, 20, [])) == 40_000
+}
+
+test "a cycle that ends in a crowd may begin with half of a glitch" {
+  expect first_guess([0, 300, 10_300, 20_300, 20_550, 20_800, 30_300]) == 30_300
+}
+
+test "any other cycle may do so only after thirteen glitches in a run" {
+  (count, gap, guess) = each((12, 149_000, none), (13, 149_000, 30_000), (13, 151_000, none))
+  start = 2_000_000
+  glitches =
+    List.filled_by(count, n => start - (count - 1 - n) * gap).flat_map(at => [at - 300, at])
+  times = glitches + [start + 10_000, start + 20_000, start + 30_000]
+  expect first_guess(times).map(at => at - start) == guess
+}
+
+test "a retry remembers that glitches have kept time" {
+  var search = Search.new()
+  for at in [0, 10_000, 20_000] { search.neighbor.hear_glitch(at) }
+  expect search.retry().neighbor.is_about(30_000)
+}
+
 test "glitches alone give no guess" {
   width = each(201, 300, 600)
   expect first_guess(List.filled_by(400, n => n / 2 * 10_000 + n % 2 * width)) is none

@@ -173,6 +173,17 @@ test "with stray pulses and glitches in a power cut, it's back within half a sec
   )
 }
 
+// A long run of glitches lets it guess from half of one, but that mustn't happen over and over.
+test "after a power cut that's full of glitches, it's back within half a second" {
+  cut = World { has_power: false, spikes: 0.3, spike_width: 300 }
+  pause = each(0..4)
+  for place in 0..=100 by 10 {
+    var pattern = List<Glitch?>.filled(pause, none)
+    pattern.push(Glitch { place, width: 300 })
+    for length in 100..104 { expect_back_after(cut, length, pattern, place) }
+  }
+}
+
 test "a power cut's last stray and the first glitch after it don't make a guess" {
   pattern: List<Glitch?> = [none, Glitch { place: 98, width: 201 }]
   expect_back_after(World { has_power: false, strays: 3.0 }, 128, pattern, 30)
@@ -198,6 +209,17 @@ test "with no mains, no steady glitch and no mix of noise makes a rhythm" (
 
   var bench = bench_at_30_000(with_glitch(world, 4000, width), seed)
   expect_never_locks(edit bench, 6000)
+}
+
+test "a glitch and the leftovers of two more don't make a guess as a search begins" {
+  world = World { has_power: false, strays: 1.0, spikes: 0.3, poll_interval: 1_000_000 }
+  var bench = bench_at_30_000(with_glitch(world, 4000, 589), 245)
+  expect_never_locks(edit bench, 100)
+}
+
+test "glitches don't delay the lock" {
+  var bench = bench_at_30_000(with_glitch(World {}, 4000, 300)), calm = bench_at_30_000(World {})
+  expect bench.run(50).map(wave => wave.is_lit) == calm.run(50).map(wave => wave.is_lit)
 }
 
 // Its near end and the crossing look like a glitch, and its far end like a crossing.
