@@ -1,26 +1,27 @@
 # Notes
 
 ## Open questions about the spec
-- **May a pulse outside the window count against the rhythm?** Today it changes nothing, so once there's an estimate, the two pulses of a steady glitch can pass by turns for crossings. With no mains, such a glitch then keeps the switch firing. The search guards against making that estimate, but three ways to it are left (see README.md): the glitch begins just where the crossings were, stray pulses hide it as the search begins, or it's over 600 us wide and there are strays. Strays just before the power returns can also, very rarely, lock it onto the glitch in place of the mains. Counting those pulses would cure it, and would give up the proof that stray pulses do nothing.
-- **Must it refuse a fast supply whose pulses go missing?** If two pulses in three go missing for a whole cycle, 150 Hz looks like 50 Hz, and the lock then lasts. With 2% missing that takes an hour or two, and with 10%, about a minute. Timing the pulses that aren't mains would cure it, but the pulse interrupt has only about 10 instructions to spare.
-- **May a wide flip right beside the crossing be taken for a glitch?** If one of 900 us or more ends within 600 us of the crossing's pulse, nothing tells it from a glitch that the dimmer must lock through. So with one in every half-wave, it locks onto the flip's far end. Flips beside the crossing that come in a fixed pattern of half-waves can keep the light off, and whether they do depends on when the search begins.
+None.
 
 ## Rules that must always hold
 1. The switch fires at most once in a half-wave, as the dimmer estimates it. That's once in a true half-wave too, while the estimate is within 500 us of the true crossings. Only a jump of over 400 us in phase, or a sudden change of frequency, may put more in one, and only until the rhythm is lost.
 2. The switch never fires while the rhythm is lost. Not firing without mains comes before riding out wide spikes right beside the crossing, so those over 100 us can blink the light or keep it off.
-3. A pulse outside the expected window doesn't move the estimate.
+3. A pulse outside the expected window doesn't move the estimate, and never counts against the rhythm.
 4. At a steady frequency, and with one setup or none, a brighter setting never fires later than a dimmer one. A lamp's needs come first, so the one exception is while the dimmer one's lamp is held above the brighter one's level, by a start, a boost, or a higher floor or bottom.
 5. A light that's off stays off, and one that's on is never driven below the lowest level learned for its lamp, unless a setup's top is lower or its learning is off. A new floor counts from the next half-wave, as a new setting does.
 6. An interrupt takes a few operations (at most 250 instructions on x86-64), however slow the fade and whatever the setup, and never crashes or allocates.
 7. Repeating the request for a fade that's under way, with the same target and duration, never changes the light.
 8. A lamp that's being screwed in teaches nothing about its floor. It counts as missing until it has been lit for 100 half-waves in a row.
 9. Once locked, the dimmer keeps the detector's jitter out of the light, however many pulses have gone missing. A pulse moves the estimated crossing by an eighth of its error.
-10. Noise and glitches alone never make a rhythm, and nor does a supply that's too fast or too slow. The open questions say where that falls short.
+10. Noise and glitches alone never make a rhythm, and nor does a supply that's too fast or too slow. The first two of the other rules give the limits of that, which the owner has accepted.
 11. The dimmer never takes a lamp past half brightness unasked. A setup's start level counts as asking. Without one, at a lower setting, a lamp that needs more than half to start stays dark, is reported missing and loses its saved floor.
 12. With a setup, the lamp is never given more than the top level, whatever the setting, floor, start or boost. A setup, or its removal, counts from the next half-wave.
 13. A setup has 1 <= low <= top <= 65535, a start level from 0 to top, and a start length from 0 to 250. Any other is refused, and changes nothing. Nor does giving the same setup again. Only the caller changes or removes a setup.
 
 ## Other rules
+- Since a pulse outside the window never counts against the rhythm, the two pulses of a steady glitch can pass by turns for crossings once there's an estimate, and keep the switch firing with no mains. README.md lists the ways to that.
+- A fast supply whose pulses go missing may pass for mains, and the lock then lasts. For 150 Hz with 2% missing that takes an hour or two, and with 10%, about a minute.
+- A wide flip right beside the crossing may be taken for a glitch. With one in every half-wave the dimmer locks onto its far end, and the lowest setting can then give full power. Such flips in a fixed pattern of half-waves can keep the light off, depending on when the search begins.
 - A Dimmer has one lamp. A board with several switches uses a Dimmer for each.
 - The caller gives the detector's mean delay, since nothing in the pulses shows it. Only how lopsided it is gets learned.
 - The board must keep its alarms under 200 us late. Otherwise an LED lamp at the lowest setting can go on blinking, and never be learned.

@@ -104,7 +104,7 @@ These hold for any pulses, any alarms and any readings of the timer.
 
 **A glitch has to be short, and clear of the crossings.** It's a flip of the detector's output for up to 600 us. With one in any or every half-wave, at least 1 ms from each crossing's pulse, the dimmer locks onto the true crossings within half a second. That's only tested.
 - A flip that's over 600 us wide, or that's wider than a spike and within 900 us of a crossing's pulse, can spoil its half-wave for the search. Locking needs two half-waves in a row that aren't spoiled, so such a flip can keep the light off if it comes in every half-wave, or in a fixed pattern. A lock that's already made doesn't mind it, unless it comes within 400 us of the crossing's pulse.
-- But if a flip is 900 us wide or more, and one end is within 600 us of a crossing's pulse, those two pulses are just like a glitch. With one in every half-wave, the dimmer locks onto the flip's far end, and fires that much early or late.
+- But if a flip is 900 us wide or more, and one end is within 600 us of a crossing's pulse, those two pulses are just like a glitch. With one in every half-wave, the dimmer locks onto the flip's far end, and fires that much early or late. The lowest setting can then give full power, for as long as the lock lasts, since a late firing lands at the beginning of the next half-wave.
 - If stray pulses go on until the power comes back, a guess that they've made can settle on the glitch. With one stray in a half-wave, that happened after about one power cut in 25,000.
 - With a detector at its very limit of 600 us from the mean, jitter can make a lock a little late, with or without glitches.
 

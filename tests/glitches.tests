@@ -259,6 +259,13 @@ test "the far end of a wide flip right beside every crossing is taken for the cr
   expect (bench.run(100)[99].firings[0] - calm.run(100)[99].firings[0]).round() == 1300.0
 }
 
+test "locked onto the far end of a wide flip, the lowest setting can give full power" {
+  world = World { rising_delay: 200, falling_delay: 200, jitter: 0 }
+  var bench = Bench.new(with_glitch(world, 500, 1000))
+  bench.dimmer.set_brightness(1)
+  expect bench.run(300)[100..].all(wave => wave.firings[0].round() == 100.0)
+}
+
 // Its pulses are about as far apart as a glitch's, or as the pause that ends a burst.
 test "a fast supply is never taken for crossings with glitches between them" {
   gap = each(600.0, 900.0)
