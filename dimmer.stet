@@ -14,6 +14,8 @@ import ./driver/lamp { Lamp }
 import ./driver/output { Output }
 import ./driver/pll
 import ./driver/pulse { Pulse }
+import ./driver/setup { Trims }
+import ./driver/slider { Slider }
 import ./driver/tracker { Tracker }
 
 pub type Micros = pulse.Micros
@@ -22,6 +24,10 @@ pub type Brightness = curve.Brightness
 pub type DetectorDelay = pll.DetectorDelay
 pub type Floor = lamp.Floor
 pub type Rhythm = tracker.Rhythm
+pub type Setup = setup.Setup
+
+// A setup needs 1 <= low <= top <= 65535, a start level from 0 to top, and a length from 0 to 250.
+pub data InvalidSetup {}
 
 pub const full_brightness = curve.full_brightness
 
@@ -92,9 +98,14 @@ pub type Dimmer {
     identical(@tracker, old @tracker) and Board.set_alarm never called
   }
 
-  claim every pub method except [set_floor, set_brightness, fade_to, poll] {
-    identical(@output, old @output)
-  }
+  claim every pub method except [
+    set_setup,
+    remove_setup,
+    set_floor,
+    set_brightness,
+    fade_to,
+    poll,
+  ] { identical(@output, old @output) }
 
   // Only `set_brightness` and `fade_to` switch the light on.
   claim every pub method except [set_brightness, fade_to] {
@@ -109,6 +120,9 @@ pub type Dimmer {
       and (@feedback.ready is none or @feedback.ready == old @feedback.ready)
   }
 
+  // A setup only comes and goes by hand.
+  claim every pub method except [set_setup, remove_setup] { @setup() == old @setup() }
+
   // A floor or a boost only comes by hand, or from what the lamp does.
   claim every pub method except [set_floor, poll] {
     @floor() == old @floor() and @boost() <= (old self).boost()
@@ -118,6 +132,7 @@ pub type Dimmer {
 // comes, in microseconds, as the mean of its two directions.
 pub fn Dimmer.new(detector_delay: DetectorDelay) -> Dimmer {
   claim result.is_off() and result.floor() == 0 and result.rhythm() is :searching
+  claim result.setup() is none
 
   Dimmer {
     tracker: Tracker.new(detector_delay),
@@ -125,7 +140,7 @@ pub fn Dimmer.new(detector_delay: DetectorDelay) -> Dimmer {
     stage: :close_window,
     feedback: Feedback.new(),
     fade: Fade.steady(0),
-    output: Output.new(Lamp.new(0), 0),
+    output: Output.new(Lamp.new(0), Slider.new(none, 0), 0),
   }
 }
 
@@ -135,7 +150,31 @@ pub fn Dimmer.rhythm(self) -> Rhythm { @tracker.rhythm() }
 // The setting, or how far a fade had got at the last `poll`. A new fade updates it too.
 pub fn Dimmer.brightness(self) -> Brightness { @output.brightness }
 
-// The lowest level that the lamp is known to hold. A lower setting, other than off, gives this one.
+// The level that the setting now gives, leaving out any start or boost. It can be taken for a trim.
+pub fn Dimmer.level(self) -> Brightness { @output.steady_level() }
+
+// The setup that's in force, as it was given.
+pub fn Dimmer.setup(self) -> Setup? { try @output.slider.setup }
+
+// Fits the dimmer to a lamp from the next half-wave on. It ends any start or boost, unless it's the
+// setup that's already in force.
+pub fn Dimmer.set_setup(edit self, new_setup: Setup) fails InvalidSetup {
+  @change_setup(Trims.of(new_setup) else fail InvalidSetup {})
+}
+
+// Goes back to having no setup from the next half-wave on, and ends any start or boost if it had
+// one.
+pub fn Dimmer.remove_setup(edit self) { @change_setup(none) }
+
+fn Dimmer.change_setup(edit self, trims: Trims?) {
+  if trims == @output.slider.setup { return }
+  var lamp = @output.lamp
+  lamp.end_boost()
+  @output = Output.new(lamp, Slider.new(trims, lamp.floor), @brightness())
+}
+
+// The lowest level that the lamp is known to hold. While it's on, it's given no less, unless a
+// setup's top is lower or its learning is off.
 pub fn Dimmer.floor(self) -> Floor { @output.lamp.floor }
 
 // Restores a floor that was saved, in place of all that was learned. For a new lamp, pass 0.
@@ -144,9 +183,11 @@ pub fn Dimmer.set_floor(edit self, floor: Floor) {
   claim @brightness() == old @brightness()
 
   // Nothing of the old floor is left to keep the light too bright.
-  claim @level() == if @brightness() == 0 { 0 } else { max(@brightness(), floor) }
+  claim if @setup() is none {
+    @driven_level() == if @brightness() == 0 { 0 } else { max(@brightness(), floor) }
+  }
 
-  @output = Output.new(Lamp.new(floor), @brightness())
+  @output = Output.new(Lamp.new(floor), Slider.new(@output.slider.setup, floor), @brightness())
 }
 
 // Whether the lamp has drawn no current for about a second, even at half brightness.
@@ -157,7 +198,7 @@ pub fn Dimmer.set_brightness(edit self, brightness: Brightness) {
   claim @brightness() == brightness and @fade.from == brightness and @fade.to == brightness
 
   @fade = Fade.steady(brightness)
-  @output = Output.new(@output.lamp, brightness)
+  @drive(@output.lamp, brightness)
 }
 
 // Starts a fade from the present brightness. It replaces any other, from where that has got to now.
@@ -176,7 +217,7 @@ pub fn Dimmer.fade_to(edit self, target: Brightness, duration_ms: u32) uses Boar
   now = Board.now()
   if @fade.to == target and @fade.duration_ms == duration_ms and not @fade.is_over(now) { return }
   @fade = Fade.new(@fade.at(now), target, now, duration_ms)
-  @output = Output.new(@output.lamp, @fade.at(now))
+  @drive(@output.lamp, @fade.at(now))
 }
 
 // Does the work that's kept out of the interrupts. Call it at least once in each half-wave, or
@@ -212,7 +253,14 @@ pub fn Dimmer.poll(edit self) uses Board {
     lamp.learn(reading)
   }
 
-  @output = Output.new(lamp, @fade.at(Board.now()))
+  @drive(lamp, @fade.at(Board.now()))
+}
+
+// A floor that's learned only moves the slider's bottom at a switch-on, so the light doesn't jump.
+fn Dimmer.drive(edit self, take lamp: Lamp, brightness: Brightness) {
+  var slider = @output.slider
+  if @brightness() == 0 and brightness > 0 { slider = Slider.new(slider.setup, lamp.floor) }
+  @output = Output.new(lamp, slider, brightness)
 }
 
 // Call this when the detector's output changes, with the direction that it changed in.
@@ -256,7 +304,7 @@ pub fn Dimmer.on_alarm(edit self) uses Board {
   // Each half-wave that begins with the light on and the rhythm locked has its firing planned, and
   // an alarm set for it.
   claim if @half_wave() != (old self).half_wave() and @rhythm() is :locked and @brightness() > 0 {
-    @stage is :fire(plan) and plan.level == @level()
+    @stage is :fire(plan) and plan.level == @driven_level()
   }
 
   claim if @stage is :fire(plan) { last Board.set_alarm(at) returned _ and at == plan.at }
@@ -388,7 +436,7 @@ spec fn Dimmer.is_clear_at(self, now: Int) -> Bool {
 }
 
 // These are for the proofs in proved.stet.
-internal spec fn Dimmer.level(self) -> Brightness { @output.level }
+internal spec fn Dimmer.driven_level(self) -> Brightness { @output.level }
 internal spec fn Dimmer.boost(self) -> Floor { @output.lamp.boost }
 internal spec fn Dimmer.half_wave(self) -> pll.HalfWave? { @tracker.half_wave() }
 

@@ -259,3 +259,23 @@ test "a fade that takes no time is a plain setting" {
   dimmer.fade_to(40_000, 0)
   expect dimmer.brightness() == 40_000
 }
+
+test "a fade stays in settings, and runs on through a new setup" {
+  var dimmer = Dimmer.new(200)
+  dimmer.set_setup(Setup { low: 10_000, top: 50_000 })
+  dimmer.set_brightness(full_brightness)
+  dimmer.fade_at(0, 1, 2000)
+  expect dimmer.poll_at(1000) == 32_768 and dimmer.level() == 30_000
+  dimmer.set_setup(Setup { low: 10_000, top: 20_000 })
+  expect dimmer.brightness() == 32_768 and dimmer.level() == 15_000
+  expect dimmer.poll_at(2000) == 1 and dimmer.level() == 10_000
+}
+
+test "a setup, and its removal, count from the next half-wave" {
+  var dimmer = locked_dimmer(full_brightness)
+  dimmer.set_setup(Setup { top: 32_768 })
+  dimmer.cross(101)
+  dimmer.remove_setup()
+  for n in 102..=103 { dimmer.cross(n) }
+  expect Board.firings == [1_002_000, 1_016_081, 1_022_000]
+}

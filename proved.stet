@@ -1,5 +1,5 @@
 // Rules that need a board, or more than one call. This file is only here for its proofs.
-import ./dimmer { Board, Brightness, DetectorDelay, Dimmer, Edge, Floor, Micros }
+import ./dimmer { Board, Brightness, DetectorDelay, Dimmer, Edge, Floor, Micros, Setup }
 import ./driver/curve { phase_of }
 
 // A board whose operations only read or write a register, so that any work is the driver's own.
@@ -24,6 +24,8 @@ pub type Call =
   | set_brightness(Brightness)
   | fade_to(Brightness, u32)
   | set_floor(Floor)
+  | set_setup(Setup)
+  | remove_setup
   | start_over(DetectorDelay)
 
 // No call, in any state and at any time, hangs, uses the heap or crashes.
@@ -40,6 +42,8 @@ pub fn any_call(edit dimmer: Dimmer, edit board: Registers, call: Call) {
       :set_brightness(brightness) => dimmer.set_brightness(brightness)
       :fade_to(target, duration_ms) => dimmer.fade_to(target, duration_ms)
       :set_floor(floor) => dimmer.set_floor(floor)
+      :set_setup(setup) => dimmer.set_setup(setup) catch _ {}
+      :remove_setup => dimmer.remove_setup()
       :start_over(delay) => dimmer = Dimmer.new(delay)
     }
   }
@@ -121,7 +125,7 @@ pub fn brighter_is_no_later(
 
   dim_twin.set_brightness(dim)
   bright_twin.set_brightness(bright)
-  proof curve.brighter_has_no_later_phase(dim_twin.level(), bright_twin.level())
+  proof curve.brighter_has_no_later_phase(dim_twin.driven_level(), bright_twin.driven_level())
 
   var dim_board = Registers { time: now }, bright_board = Registers { time: now }
   with Board = edit dim_board { dim_twin.on_alarm() }
@@ -130,8 +134,8 @@ pub fn brighter_is_no_later(
     if bright_twin.half_wave() is some(wave) {
       curve.earlier_phase_fires_no_later(
         wave,
-        phase_of(bright_twin.level()),
-        phase_of(dim_twin.level()),
+        phase_of(bright_twin.driven_level()),
+        phase_of(dim_twin.driven_level()),
       )
     }
   }
@@ -151,17 +155,21 @@ pub fn brighter_fires_first(
 ) -> Bool {
   proved require dim.is_in_step_with(bright)
   proved require dim.brightness() <= bright.brightness()
-  proved require max(dim.floor(), dim.boost()) <= bright.level()
+  proved require max(dim.floor(), dim.boost()) <= bright.driven_level()
   claim result
 
-  proof curve.brighter_has_no_later_phase(dim.level(), bright.level())
+  proof curve.brighter_has_no_later_phase(dim.driven_level(), bright.driven_level())
 
   var dim_board = Registers { time: now }, bright_board = Registers { time: now }
   with Board = edit dim_board { dim.on_alarm() }
   with Board = edit bright_board { bright.on_alarm() }
   proof {
     if bright.half_wave() is some(wave) {
-      curve.earlier_phase_fires_no_later(wave, phase_of(bright.level()), phase_of(dim.level()))
+      curve.earlier_phase_fires_no_later(
+        wave,
+        phase_of(bright.driven_level()),
+        phase_of(dim.driven_level()),
+      )
     }
   }
 

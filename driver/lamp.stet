@@ -3,6 +3,7 @@
 // Many lamps need more to start than to stay lit. So a dark lamp is boosted until it lights, and is
 // then let down slowly. If it goes out twice at about the same level, the floor is put just above.
 import ./curve { Brightness }
+import ./setup { Trims, untrimmed }
 
 // Half brightness. A lamp that's dark there is broken or gone, and mustn't use up the whole range.
 pub const max_floor = 32_768
@@ -51,15 +52,22 @@ pub spec fn Lamp.has_clean_record(self) -> Bool {
   @boost == 0 and @last_dropout is none and @doubts == 0
 }
 
-// The level to fire at for this setting.
-pub fn Lamp.level_for(self, brightness: Brightness) -> Brightness {
-  if brightness == 0 { 0 } else { max(brightness, max(@floor, @boost)) }
+// The level to fire at when the slider asks for this one.
+pub fn Lamp.level_for(self, asked: Brightness, trims: Trims = untrimmed) -> Brightness {
+  if asked == 0 { 0 } else { max(@steady_level_for(asked, trims), min(@boost, trims.top)) }
+}
+
+// The same, once any boost is over.
+pub fn Lamp.steady_level_for(self, asked: Brightness, trims: Trims) -> Brightness {
+  if asked == 0 or not trims.is_learning { asked } else { min(max(asked, @floor), trims.top) }
 }
 
 // Ends a boost that the setting has made needless, so that it can't come back with a later one.
-pub fn Lamp.follow(edit self, brightness: Brightness) {
-  if brightness == 0 or brightness >= @boost { @boost = 0 }
+pub fn Lamp.follow(edit self, asked: Brightness) {
+  if asked == 0 or asked >= @boost { @end_boost() }
 }
+
+pub fn Lamp.end_boost(edit self) { @boost = 0 }
 
 // Forgets its dark half-waves, but not what they've already taught.
 pub fn Lamp.clear_record(edit self) { self = Lamp { floor: @floor, is_missing: @is_missing } }

@@ -1,0 +1,24 @@
+// Spreads the settings over the levels that a setup allows, so that none of them is wasted.
+import ./curve { Brightness, full_brightness }
+import ./lamp { Floor }
+import ./setup { Trims, untrimmed }
+
+// `bottom` is the level of the lowest setting.
+pub type Slider { pub readonly setup: Trims?, pub readonly bottom: Brightness }
+  claim @trims().low <= @bottom <= @trims().top
+
+  // With no setup, each setting is its own level.
+  claim if @setup is none { @bottom == 1 }
+
+pub fn Slider.new(setup: Trims?, floor: Floor) -> Slider {
+  trims = setup else return Slider { setup, bottom: 1 }
+  bottom = if trims.is_learning { max(trims.low, floor) } else { trims.low }
+  Slider { setup, bottom: min(bottom, trims.top) }
+}
+
+pub fn Slider.trims(self) -> Trims { @setup else untrimmed }
+
+pub fn Slider.level_for(self, brightness: Brightness) -> Brightness {
+  if brightness == 0 { return 0 }
+  @bottom + (brightness - 1) * (@trims().top - @bottom) / (full_brightness - 1)
+}
