@@ -10,7 +10,7 @@ import ./driver/curve { firing_time }
 import ./driver/fade { Fade }
 import ./driver/feedback { Feedback }
 import ./driver/gate { Firing, Gate }
-import ./driver/lamp { Lamp }
+import ./driver/lamp { Lamp, boost_limit }
 import ./driver/output { Output }
 import ./driver/pll
 import ./driver/pulse { Pulse }
@@ -190,7 +190,7 @@ pub fn Dimmer.set_floor(edit self, floor: Floor) {
   @output = Output.new(Lamp.new(floor), Slider.new(@output.slider.setup, floor), @brightness())
 }
 
-// Whether the lamp has drawn no current for about a second, even at half brightness.
+// Whether the lamp has drawn no current for about a second, even at the boost's limit.
 pub fn Dimmer.is_lamp_missing(self) -> Bool { @output.lamp.is_missing }
 
 // Changes the brightness from the next half-wave on, and ends any fade. Off takes effect at once.
@@ -231,7 +231,7 @@ pub fn Dimmer.poll(edit self) uses Board {
 
   // A reading counts once, so one dropout can't pass for two.
   claim @feedback.ready is none and Lamp.learn.calls.size <= 1
-  claim before Lamp.learn(_, reading) { old @feedback.ready == reading }
+  claim before Lamp.learn(_, reading, _) { old @feedback.ready == reading }
   claim if old @feedback.ready?.outcome != :dropped { @floor() <= old @floor() }
   claim if @boost() > (old self).boost() {
     old @feedback.ready is some(seen) and seen.outcome != :lit
@@ -250,7 +250,7 @@ pub fn Dimmer.poll(edit self) uses Board {
     // Noise can pass for the first crossings of a power cut, in which any lamp is dark.
     lamp.clear_record()
   } else if latest is some(reading) {
-    lamp.learn(reading)
+    lamp.learn(reading, @output.slider.trims())
   }
 
   @drive(lamp, @fade.at(Board.now()))
@@ -258,6 +258,8 @@ pub fn Dimmer.poll(edit self) uses Board {
 
 // A floor that's learned only moves the slider's bottom at a switch-on, so the light doesn't jump.
 fn Dimmer.drive(edit self, take lamp: Lamp, brightness: Brightness) {
+  proved require lamp.boost <= boost_limit(@output.slider.trims())
+
   var slider = @output.slider
   if @brightness() == 0 and brightness > 0 { slider = Slider.new(slider.setup, lamp.floor) }
   @output = Output.new(lamp, slider, brightness)
@@ -437,7 +439,7 @@ spec fn Dimmer.is_clear_at(self, now: Int) -> Bool {
 
 // These are for the proofs in proved.stet.
 internal spec fn Dimmer.driven_level(self) -> Brightness { @output.level }
-internal spec fn Dimmer.boost(self) -> Floor { @output.lamp.boost }
+internal spec fn Dimmer.boost(self) -> Brightness { @output.lamp.boost }
 internal spec fn Dimmer.half_wave(self) -> pll.HalfWave? { @tracker.half_wave() }
 
 // Whether both have the same idea of the mains, and are waiting for its next crossing.

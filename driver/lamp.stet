@@ -5,7 +5,7 @@
 import ./curve { Brightness }
 import ./setup { Trims, untrimmed }
 
-// Half brightness. A lamp that's dark there is broken or gone, and mustn't use up the whole range.
+// Half brightness. A lamp that can't hold that is broken, and mustn't use up the whole range.
 pub const max_floor = 32_768
 
 pub type Floor = Int where 0 <= it <= max_floor
@@ -36,7 +36,7 @@ type Dropout { level: Floor, lit_since: Int } where 0 <= lit_since < memory
 pub type Lamp {
   pub readonly floor: Floor,
   pub readonly is_missing: Bool = false,
-  pub readonly boost: Floor = 0,
+  pub readonly boost: Brightness = 0,
   last_dropout: Dropout? = none,
 
   // The number of readings in a row that have gone against `is_missing`.
@@ -47,6 +47,9 @@ pub type Lamp {
 
 pub fn Lamp.new(floor: Floor) -> Lamp { Lamp { floor } }
 
+// The most that a lamp is boosted to. One that stays dark there is broken or gone.
+pub fn boost_limit(trims: Trims) -> Brightness { min(max(max_floor, trims.start_level), trims.top) }
+
 // Whether no dark half-wave still counts toward a boost, a new floor or a missing lamp.
 pub spec fn Lamp.has_clean_record(self) -> Bool {
   @boost == 0 and @last_dropout is none and @doubts == 0
@@ -54,7 +57,7 @@ pub spec fn Lamp.has_clean_record(self) -> Bool {
 
 // The level to fire at when the slider asks for this one.
 pub fn Lamp.level_for(self, asked: Brightness, trims: Trims = untrimmed) -> Brightness {
-  if asked == 0 { 0 } else { max(@steady_level_for(asked, trims), min(@boost, trims.top)) }
+  if asked == 0 { 0 } else { max(@steady_level_for(asked, trims), @boost) }
 }
 
 // The same, once any boost is over.
@@ -72,10 +75,10 @@ pub fn Lamp.end_boost(edit self) { @boost = 0 }
 // Forgets its dark half-waves, but not what they've already taught.
 pub fn Lamp.clear_record(edit self) { self = Lamp { floor: @floor, is_missing: @is_missing } }
 
-pub fn Lamp.learn(edit self, reading: Reading) {
+pub fn Lamp.learn(edit self, reading: Reading, trims: Trims = untrimmed) {
   // The floor only rises for a dropout, and never far above it.
   claim if @floor > old @floor {
-    reading.outcome is :dropped and @floor <= reading.level + 2048
+    trims.is_learning and reading.outcome is :dropped and @floor <= reading.level + 2048
   }
 
   // What has been learned is only forgotten with its lamp.
@@ -89,15 +92,24 @@ pub fn Lamp.learn(edit self, reading: Reading) {
   // Nothing lets it down any faster, which could put it out just as it had lit.
   claim @boost >= old @boost - 128
 
+  // A boost begins no lower than the start level. It stops at that or half brightness, and at the
+  // top.
+  claim reading.outcome is :lit or @boost >= trims.start_level
+  claim @boost <= max(old @boost, min(max(32_768, trims.start_level), trims.top))
+
   match reading.outcome {
     :lit => @note_lit(reading.level)
-    :dropped => @note_dropout(reading.level)
+    :dropped => if trims.is_learning { @note_dropout(reading.level) }
     :dark => {}
   }
 
   // A reading is a half-wave behind, so it may be of a level that the boost has already passed.
-  if reading.outcome is not :lit { @boost = max(@boost, min(reading.level + climb, max_floor)) }
-  @note_presence(reading)
+  limit = boost_limit(trims)
+  if reading.outcome is not :lit {
+    @boost = max(@boost, min(max(reading.level + climb, trims.start_level), limit))
+  }
+
+  @note_presence(reading, limit)
 }
 
 fn Lamp.note_lit(edit self, level: Brightness) {
@@ -124,9 +136,9 @@ fn Lamp.note_dropout(edit self, level: Brightness) {
   }
 }
 
-fn Lamp.note_presence(edit self, reading: Reading) {
+fn Lamp.note_presence(edit self, reading: Reading, limit: Brightness) {
   is_lit = reading.outcome is :lit
-  is_against = if @is_missing { is_lit } else { not is_lit and reading.level >= max_floor }
+  is_against = if @is_missing { is_lit } else { not is_lit and reading.level >= limit }
   if not is_against {
     @doubts = 0
   } else if @doubts + 1 < patience {

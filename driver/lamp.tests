@@ -75,3 +75,34 @@ test "a boost doesn't outlast switching off, or a brighter setting" {
   lamp.follow(each(0, 30_000))
   expect lamp.level_for(500) == 500
 }
+
+test "a boost begins at the start level, and stops at that or half brightness, or at the top" {
+  (start_level, top, first, limit) = each(
+    (0, 65_535, 1524, 32_768),
+    (20_000, 65_535, 20_000, 32_768),
+    (42_000, 65_535, 42_000, 42_000),
+    (9000, 20_000, 9000, 20_000),
+    (0, 600, 600, 600),
+  )
+
+  trims = Trims(setup.Setup { top, start_level })
+  var lamp = Lamp.new(0)
+  lamp.learn(Reading { outcome: :dark, level: 500 }, trims)
+  expect lamp.boost == first
+
+  for _ in 0..500 {
+    lamp.learn(Reading { outcome: :dark, level: limit - 1 }, trims)
+  }
+
+  for _ in 0..99 { lamp.learn(Reading { outcome: :dark, level: limit }, trims) }
+  expect lamp.boost == limit and not lamp.is_missing
+  lamp.learn(Reading { outcome: :dark, level: limit }, trims)
+  expect lamp.is_missing
+}
+
+test "a dropout with learning off isn't remembered once it's on" {
+  var lamp = Lamp.new(0)
+  lamp.learn(Reading { outcome: :dropped, level: 5000 }, Trims(setup.Setup { is_learning: false }))
+  lamp.see(:dropped, 5000)
+  expect lamp.floor == 0
+}

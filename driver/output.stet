@@ -1,6 +1,6 @@
 // What the main loop works out ahead of time, so that an interrupt only has to read it.
 import ./curve { Brightness, Phase, phase_of }
-import ./lamp { Lamp }
+import ./lamp { Lamp, boost_limit }
 import ./slider { Slider }
 
 // `brightness` is the setting, and `level` is what the lamp is given for it.
@@ -26,10 +26,14 @@ pub type Output {
   // A boost doesn't outlast switching off, or a setting that's as bright.
   claim @lamp.boost == 0 or 0 < @slider.level_for(@brightness) < @lamp.boost
 
-  // Nothing that a lamp does can take a dim setting past half brightness.
-  claim @level <= max(@slider.level_for(@brightness), 32_768)
+  claim @lamp.boost <= boost_limit(@slider.trims())
+
+  // Nothing that a lamp does can take a dim setting past half brightness, or a higher start level.
+  claim @level <= max(@slider.level_for(@brightness), max(32_768, @slider.trims().start_level))
 
 pub fn Output.new(take lamp: Lamp, slider: Slider, brightness: Brightness) -> Output {
+  proved require lamp.boost <= boost_limit(slider.trims())
+
   asked = slider.level_for(brightness)
   lamp.follow(asked)
   level = lamp.level_for(asked, slider.trims())

@@ -1,9 +1,13 @@
 // Runs the whole dimmer with an installer's setup, and judges it by when the switch fires.
 import dimmer { Brightness, InvalidSetup, Setup, full_brightness }
-import ../simulator { Bench, HalfWave, World }
+import ../simulator { Bench, HalfWave, Lamp, World }
 
 const clean = World { jitter: 0 }
 const trimmed = Setup { low: 10_000, top: 50_000 }
+
+// A lamp that needs over half brightness to start, and a setup that fits it.
+const stubborn = World { ..clean, lamp: Lamp { to_start: 0.45, to_hold: 0.2 } }
+const fitted = Setup { low: 10_000, top: 60_000, start_level: 42_000, start_length: 10 }
 
 // A dimmer that has locked, and is still off.
 fn locked_bench(setup: Setup?, world: World = clean) -> Bench {
@@ -25,6 +29,19 @@ fn HalfWave.rounded_firings(self) -> List<F64> { @firings.map(at => at.round()) 
 fn expect_at(half_waves: [HalfWave], level: Brightness) {
   expected = firings_at(level)
   for wave in half_waves { expect wave.rounded_firings() == expected }
+}
+
+fn expect_never_above(half_waves: [HalfWave], level: Brightness) {
+  earliest = firings_at(level)[0]
+  for wave in half_waves { expect wave.rounded_firings().all(at => at >= earliest) }
+}
+
+// Puts the lamp out of contact for one half-wave.
+fn lose_contact(edit bench: Bench) -> List<HalfWave> {
+  lamp = bench.world.lamp.take()
+  dark = bench.run(1)
+  bench.world.lamp = lamp
+  dark
 }
 
 // Expects each setting to report its level, and to fire at it from the next half-wave.
@@ -92,4 +109,86 @@ test "a setup may leave just one level" {
   bench.dimmer.set_setup(fixed)
   expect bench.dimmer.setup() == fixed
   expect_levels(edit bench, [(1, 20_000), (32_768, 20_000), (65_535, 20_000), (0, 0)])
+}
+
+test "a lamp that goes out is relit at the start level, and let down again" {
+  var bench = locked_bench(fitted, stubborn)
+  bench.dimmer.set_brightness(1)
+  _ = bench.run(500)
+
+  var waves = lose_contact(edit bench)
+  for _ in 1..300 {
+    waves += bench.run(1)
+    expect not bench.dimmer.is_lamp_missing() and bench.dimmer.level() == 10_000
+  }
+
+  expect waves.count(wave => not wave.is_lit) == 2
+  expect_at(waves[2..3], 42_000)
+  expect_never_above(waves, 42_000)
+  expect_at(bench.run(10), 10_000)
+}
+
+test "an empty socket is boosted no higher than the top, and loses the floor but not the setup" {
+  setup = Setup { low: 5000, top: 20_000, is_learning: each(true, false) }
+  var bench = locked_bench(setup, World { ..clean, lamp: none })
+  bench.dimmer.set_floor(8000)
+  bench.dimmer.set_brightness(1)
+  expect_never_above(bench.run(300), 20_000)
+  expect_at(bench.run(1), 20_000)
+  expect bench.dimmer.is_lamp_missing() and bench.dimmer.floor() == 0
+  expect bench.dimmer.setup() == setup
+
+  // The slider's bottom waits for the next switch-on.
+  expect bench.dimmer.level() == if setup.is_learning { 8000 } else { 5000 }
+  bench.dimmer.set_brightness(0)
+  bench.dimmer.set_brightness(1)
+  expect bench.dimmer.level() == 5000
+}
+
+// A dimmer at 25_000 whose lamp has been out of contact twice.
+fn bench_after_two_dropouts(setup: Setup) -> Bench {
+  var bench = locked_bench(setup)
+  bench.dimmer.set_brightness(25_000)
+  _ = bench.run(10)
+  for _ in 0..2 {
+    _ = lose_contact(edit bench)
+    _ = bench.run(500)
+  }
+
+  bench
+}
+
+test "a floor that's learned holds the level up, and moves the bottom at the next switch-on" {
+  var bench = bench_after_two_dropouts(Setup {})
+  expect bench.dimmer.floor() == 26_024
+  expect_levels(edit bench, [(25_000, 26_024), (32_768, 32_768)])
+
+  // The same setup again doesn't move it.
+  bench.dimmer.set_setup(Setup {})
+  expect_levels(edit bench, [(32_768, 32_768), (0, 0), (1, 26_024), (32_768, 45_779)])
+}
+
+test "with learning off, dropouts teach no floor" {
+  var bench = bench_after_two_dropouts(Setup { is_learning: false })
+  expect bench.dimmer.floor() == 0
+  expect_levels(edit bench, [(25_000, 25_000), (0, 0), (1, 1), (32_768, 32_768)])
+}
+
+test "a new setup or a removal ends a boost, and the same setup again doesn't" {
+  var bench = locked_bench(fitted, stubborn)
+  bench.dimmer.set_brightness(1)
+  _ = bench.run(500)
+  _ = lose_contact(edit bench)
+  _ = bench.run(10)
+
+  var twin = copy bench
+  bench.dimmer.set_setup(fitted)
+  expect bench.run(10).map(wave => wave.firings) == twin.run(10).map(wave => wave.firings)
+
+  bench.dimmer.set_setup(Setup { ..fitted, top: 59_999 })
+  expect_at(bench.run(10), 10_000)
+
+  twin.world = clean
+  twin.dimmer.remove_setup()
+  expect_at(twin.run(10), 1)
 }
