@@ -16,6 +16,7 @@ import ./driver/pll
 import ./driver/pulse { Pulse }
 import ./driver/setup { Trims }
 import ./driver/slider { Slider }
+import ./driver/start { Start }
 import ./driver/tracker { Tracker }
 
 pub type Micros = pulse.Micros
@@ -65,6 +66,9 @@ pub type Dimmer {
   gate: Gate,
   stage: Stage,
   feedback: Feedback,
+
+  // The main loop begins or ends this too.
+  start: Start,
 
   // The main loop's, of which the interrupts read only `output`.
   fade: Fade,
@@ -139,6 +143,7 @@ pub fn Dimmer.new(detector_delay: DetectorDelay) -> Dimmer {
     gate: Gate.new(),
     stage: :close_window,
     feedback: Feedback.new(),
+    start: Start.new(0),
     fade: Fade.steady(0),
     output: Output.new(Lamp.new(0), Slider.new(none, 0), 0),
   }
@@ -170,6 +175,7 @@ fn Dimmer.change_setup(edit self, trims: Trims?) {
   if trims == @output.slider.setup { return }
   var lamp = @output.lamp
   lamp.end_boost()
+  @start = Start.new(0)
   @output = Output.new(lamp, Slider.new(trims, lamp.floor), @brightness())
 }
 
@@ -261,7 +267,11 @@ fn Dimmer.drive(edit self, take lamp: Lamp, brightness: Brightness) {
   proved require lamp.boost <= boost_limit(@output.slider.trims())
 
   var slider = @output.slider
-  if @brightness() == 0 and brightness > 0 { slider = Slider.new(slider.setup, lamp.floor) }
+  if @brightness() == 0 and brightness > 0 {
+    slider = Slider.new(slider.setup, lamp.floor)
+    @start = Start.new(slider.trims().start_length)
+  }
+
   @output = Output.new(lamp, slider, brightness)
 }
 
@@ -381,10 +391,18 @@ pub fn Dimmer.on_alarm(edit self) uses Board {
 fn Dimmer.close_window(edit self, now: Micros) {
   proved require @stage is :close_window
 
+  // The start is kept ready until the rhythm is found.
+  if @tracker.rhythm() is not :locked { @start = Start.new(@output.slider.trims().start_length) }
   if not @tracker.close_window(now) { return }
   @feedback.end_half_wave(@tracker.heard_crossing())
   if @output.level > 0 and @tracker.rhythm() is :locked and @tracker.half_wave() is some(wave) {
-    @stage = :fire(Plan { at: firing_time(wave, @output.phase), level: @output.level })
+    (level, phase) = if @start.plan() {
+      (@output.start_level, @output.start_phase)
+    } else {
+      (@output.level, @output.phase)
+    }
+
+    @stage = :fire(Plan { at: firing_time(wave, phase), level })
   }
 }
 
@@ -394,6 +412,7 @@ fn Dimmer.fire(edit self, plan: Plan, now: Micros) {
   @stage = :close_window
   if @output.level > 0 and @tracker.half_wave() is some(wave) and @gate.admit(wave, now) {
     Board.fire()
+    @start.note_firing()
     if @tracker.heard_crossing() and now <= plan.at + max_lateness {
       @stage = :sample(Plan { ..plan, at: now })
     }
@@ -438,9 +457,13 @@ spec fn Dimmer.is_clear_at(self, now: Int) -> Bool {
 }
 
 // These are for the proofs in proved.stet.
-internal spec fn Dimmer.driven_level(self) -> Brightness { @output.level }
 internal spec fn Dimmer.boost(self) -> Brightness { @output.lamp.boost }
 internal spec fn Dimmer.half_wave(self) -> pll.HalfWave? { @tracker.half_wave() }
+
+// The level that the next firing will be planned for.
+internal spec fn Dimmer.driven_level(self) -> Brightness {
+  if @start.firings_left > 0 { @output.start_level } else { @output.level }
+}
 
 // Whether both have the same idea of the mains, and are waiting for its next crossing.
 internal spec fn Dimmer.is_in_step_with(self, other: Dimmer) -> Bool {

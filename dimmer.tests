@@ -279,3 +279,24 @@ test "a setup, and its removal, count from the next half-wave" {
   for n in 102..=103 { dimmer.cross(n) }
   expect Board.firings == [1_002_000, 1_016_081, 1_022_000]
 }
+
+const two_full_firings = Setup { start_level: full_brightness, start_length: 2 }
+
+test "a firing that was planned before a switch-on isn't counted in its start" {
+  var dimmer = locked_dimmer(32_768)
+  dimmer.set_setup(two_full_firings)
+  dimmer.set_brightness(0)
+  dimmer.set_brightness(1)
+  for n in 101..=104 { dimmer.cross(n) }
+  expect Board.firings == [1_006_081, 1_012_000, 1_022_000, 1_038_800]
+}
+
+test "a half-wave whose alarm is too late to fire isn't counted in a start" {
+  var dimmer = locked_dimmer(0)
+  dimmer.set_setup(two_full_firings)
+  dimmer.set_brightness(1)
+  dimmer.cross(101)
+  dimmer.ring_at(1_019_600)
+  for n in 102..=105 { dimmer.cross(n) }
+  expect Board.firings == [1_022_000, 1_032_000, 1_048_800]
+}

@@ -3,15 +3,18 @@ import ./curve { Brightness, Phase, phase_of }
 import ./lamp { Lamp, boost_limit }
 import ./slider { Slider }
 
-// `brightness` is the setting, and `level` is what the lamp is given for it.
+// `brightness` is the setting, and `level` is what the lamp is given for it once it has started.
 pub type Output {
   pub readonly lamp: Lamp,
   pub readonly slider: Slider,
   pub readonly brightness: Brightness,
   pub readonly level: Brightness,
   pub readonly phase: Phase,
+  pub readonly start_level: Brightness,
+  pub readonly start_phase: Phase,
 }
-  claim @phase == phase_of(@level)
+  claim @phase == phase_of(@level) and @start_phase == phase_of(@start_level)
+  claim @start_level == if @brightness == 0 { 0 } else { max(@level, @slider.trims().start_level) }
 
   // Off is off, and on is the highest of the slider's level, the floor and the boost, up to the
   // top.
@@ -37,10 +40,17 @@ pub fn Output.new(take lamp: Lamp, slider: Slider, brightness: Brightness) -> Ou
   asked = slider.level_for(brightness)
   lamp.follow(asked)
   level = lamp.level_for(asked, slider.trims())
-  Output { lamp, slider, brightness, level, phase: phase_of(level) }
+  phase = phase_of(level)
+  var start_level = level, start_phase = phase
+  if 0 < level < slider.trims().start_level {
+    start_level = slider.trims().start_level
+    start_phase = phase_of(start_level)
+  }
+
+  Output { lamp, slider, brightness, level, phase, start_level, start_phase }
 }
 
-// The level, leaving out any boost.
+// The level, leaving out any start or boost.
 pub fn Output.steady_level(self) -> Brightness {
   @lamp.steady_level_for(@slider.level_for(@brightness), @slider.trims())
 }

@@ -6,8 +6,6 @@ import ./setup { Trims, untrimmed }
 // `bottom` is the level of the lowest setting.
 pub type Slider { pub readonly setup: Trims?, pub readonly bottom: Brightness }
   claim @trims().low <= @bottom <= @trims().top
-
-  // With no setup, each setting is its own level.
   claim if @setup is none { @bottom == 1 }
 
 pub fn Slider.new(setup: Trims?, floor: Floor) -> Slider {
@@ -18,7 +16,9 @@ pub fn Slider.new(setup: Trims?, floor: Floor) -> Slider {
 
 pub fn Slider.trims(self) -> Trims { @setup else untrimmed }
 
+// With no setup, each setting is its own level.
 pub fn Slider.level_for(self, brightness: Brightness) -> Brightness {
+  trims = @setup else return brightness
   if brightness == 0 { return 0 }
-  @bottom + (brightness - 1) * (@trims().top - @bottom) / (full_brightness - 1)
+  @bottom + (brightness - 1) * (trims.top - @bottom) / (full_brightness - 1)
 }
