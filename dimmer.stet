@@ -266,13 +266,12 @@ pub fn Dimmer.poll(edit self) uses Board {
 fn Dimmer.drive(edit self, take lamp: Lamp, brightness: Brightness) {
   proved require lamp.boost <= boost_limit(@output.slider.trims())
 
-  var slider = @output.slider
   if @brightness() == 0 and brightness > 0 {
-    slider = Slider.new(slider.setup, lamp.floor)
-    @start = Start.new(slider.trims().start_length)
+    @output = Output.new(lamp, Slider.new(@output.slider.setup, lamp.floor), brightness)
+    @start = Start.new(@output.slider.trims().start_length)
+  } else {
+    @output.update(lamp, brightness)
   }
-
-  @output = Output.new(lamp, slider, brightness)
 }
 
 // Call this when the detector's output changes, with the direction that it changed in.

@@ -50,6 +50,18 @@ pub fn Output.new(take lamp: Lamp, slider: Slider, brightness: Brightness) -> Ou
   Output { lamp, slider, brightness, level, phase, start_level, start_phase }
 }
 
+// Takes in the lamp and the setting as they now are. Most polls change no level, and skip the rest.
+pub fn Output.update(edit self, take lamp: Lamp, brightness: Brightness) {
+  proved require lamp.boost <= boost_limit(@slider.trims())
+  claim identical(self, Output.new(lamp, old @slider, brightness))
+
+  if brightness == @brightness and lamp.floor == @lamp.floor and lamp.boost == @lamp.boost {
+    @lamp = lamp
+  } else {
+    self = Output.new(lamp, @slider, brightness)
+  }
+}
+
 // The level, leaving out any start or boost.
 pub fn Output.steady_level(self) -> Brightness {
   @lamp.steady_level_for(@slider.level_for(@brightness), @slider.trims())
