@@ -76,6 +76,8 @@ pub type Dimmer {
 }
   claim @stage is :close_window or @tracker.rhythm() is :locked
 
+  claim @start.firings_left <= @output.slider.trims().start_length
+
   // A firing is planned for the instant that its level calls for.
   claim if @stage is :fire(plan) { @due_at(plan.level) == plan.at }
 
@@ -127,6 +129,22 @@ pub type Dimmer {
   // A setup only comes and goes by hand.
   claim every pub method except [set_setup, remove_setup] { @setup() == old @setup() }
 
+  // Each switch-on works out the slider's bottom, and begins a start.
+  claim every pub method {
+    if old @brightness() == 0 and @brightness() > 0 {
+      @has_fresh_bottom() and @start == Start.new(@trims().start_length)
+    }
+  }
+
+  // In between, nothing that's learned moves the bottom, and no setting or fade disturbs the start.
+  claim every pub method except [set_setup, remove_setup, set_floor] {
+    (old @brightness() == 0 and @brightness() > 0) or @bottom() == (old self).bottom()
+  }
+
+  claim every pub method except [set_setup, remove_setup, on_alarm] {
+    (old @brightness() == 0 and @brightness() > 0) or @start == old @start
+  }
+
   // A floor or a boost only comes by hand, or from what the lamp does.
   claim every pub method except [set_floor, poll] {
     @floor() == old @floor() and @boost() <= (old self).boost()
@@ -156,7 +174,23 @@ pub fn Dimmer.rhythm(self) -> Rhythm { @tracker.rhythm() }
 pub fn Dimmer.brightness(self) -> Brightness { @output.brightness }
 
 // The level that the setting now gives, leaving out any start or boost. It can be taken for a trim.
-pub fn Dimmer.level(self) -> Brightness { @output.steady_level() }
+pub fn Dimmer.level(self) -> Brightness {
+  claim result
+    == if @brightness() == 0 {
+      0
+    } else if @setup() is some(given) {
+      on_slider = @bottom() + (@brightness() - 1) * (given.top - @bottom()) / 65_534
+      min(max(on_slider, if given.is_learning { @floor() } else { 0 }), given.top)
+    } else {
+      max(@brightness(), @floor())
+    }
+
+  // It's what the lamp is given, once any start or boost is over.
+  claim result <= @driven_level()
+  claim if @boost() == 0 and not @is_starting() { result == @driven_level() }
+
+  @output.steady_level()
+}
 
 // The setup that's in force, as it was given.
 pub fn Dimmer.setup(self) -> Setup? { try @output.slider.setup }
@@ -164,12 +198,33 @@ pub fn Dimmer.setup(self) -> Setup? { try @output.slider.setup }
 // Fits the dimmer to a lamp from the next half-wave on. It ends any start or boost, unless it's the
 // setup that's already in force.
 pub fn Dimmer.set_setup(edit self, new_setup: Setup) fails InvalidSetup {
+  claim succeeds
+    == (1 <= new_setup.low <= new_setup.top <= 65_535
+      and 0 <= new_setup.start_level <= new_setup.top
+      and 0 <= new_setup.start_length <= 250)
+
+  claim @brightness() == old @brightness()
+  claim if fails or old @setup() == new_setup {
+    identical(self, old self)
+  } else {
+    @setup() == new_setup and @has_fresh_bottom() and @boost() == 0 and not @is_starting()
+  }
+
   @change_setup(Trims.of(new_setup) else fail InvalidSetup {})
 }
 
 // Goes back to having no setup from the next half-wave on, and ends any start or boost if it had
 // one.
-pub fn Dimmer.remove_setup(edit self) { @change_setup(none) }
+pub fn Dimmer.remove_setup(edit self) {
+  claim @setup() is none and @brightness() == old @brightness()
+  claim if old @setup() is none {
+    identical(self, old self)
+  } else {
+    @boost() == 0 and not @is_starting()
+  }
+
+  @change_setup(none)
+}
 
 fn Dimmer.change_setup(edit self, trims: Trims?) {
   if trims == @output.slider.setup { return }
@@ -189,6 +244,7 @@ pub fn Dimmer.set_floor(edit self, floor: Floor) {
   claim @brightness() == old @brightness()
 
   // Nothing of the old floor is left to keep the light too bright.
+  claim @has_fresh_bottom()
   claim if @setup() is none {
     @driven_level() == if @brightness() == 0 { 0 } else { max(@brightness(), floor) }
   }
@@ -202,6 +258,11 @@ pub fn Dimmer.is_lamp_missing(self) -> Bool { @output.lamp.is_missing }
 // Changes the brightness from the next half-wave on, and ends any fade. Off takes effect at once.
 pub fn Dimmer.set_brightness(edit self, brightness: Brightness) {
   claim @brightness() == brightness and @fade.from == brightness and @fade.to == brightness
+
+  // Only off, or a setting that's as bright, ends a boost.
+  claim @boost() == (old self).boost()
+    or (@boost() == 0
+      and (brightness == 0 or @slider().level_for(brightness) >= (old self).boost()))
 
   @fade = Fade.steady(brightness)
   @drive(@output.lamp, brightness)
@@ -231,6 +292,8 @@ pub fn Dimmer.fade_to(edit self, target: Brightness, duration_ms: u32) uses Boar
 pub fn Dimmer.poll(edit self) uses Board {
   claim last Board.now() returned now and @brightness() == @fade.at(now)
   claim @floor() >= old @floor() or (@floor() == 0 and @is_lamp_missing())
+
+  claim @trims().is_learning or @floor() <= old @floor()
 
   // A lamp that's being screwed in teaches nothing about its floor.
   claim if old @is_lamp_missing() or @is_lamp_missing() { @floor() == 0 }
@@ -316,6 +379,26 @@ pub fn Dimmer.on_alarm(edit self) uses Board {
   // an alarm set for it.
   claim if @half_wave() != (old self).half_wave() and @rhythm() is :locked and @brightness() > 0 {
     @stage is :fire(plan) and plan.level == @driven_level()
+  }
+
+  // With a setup, no firing is planned above its top.
+  claim if @stage is :fire(plan) and @stage != old @stage and @setup() is some(given) {
+    plan.level <= given.top
+  }
+
+  // Finding the rhythm begins a start. Each firing that's planned in a start is at its level or
+  // above, and only those firings use it up.
+  claim if old @rhythm() is not :locked and @rhythm() is :locked {
+    @start.firings_left == @trims().start_length
+  }
+
+  claim if @stage is :fire(plan) and @stage != old @stage {
+    @start.is_planned == @is_starting() and if @is_starting() { plan.level >= @trims().start_level }
+  }
+
+  claim if old @rhythm() is :locked {
+    used = if old @start.is_planned { Board.fire.calls.size } else { 0 }
+    @start.firings_left == old @start.firings_left - used
   }
 
   claim if @stage is :fire(plan) { last Board.set_alarm(at) returned _ and at == plan.at }
@@ -441,6 +524,16 @@ spec fn Dimmer.is_fading_to(self, target: Brightness, duration_ms: u32, now: Int
   @fade.to == target and @fade.duration_ms == duration_ms and now < @fade.start + 1000 * duration_ms
 }
 
+// Whether the slider's bottom is what the setup and the present floor call for.
+spec fn Dimmer.has_fresh_bottom(self) -> Bool {
+  given = @setup() else return true
+  @bottom() == min(max(given.low, if given.is_learning { @floor() } else { 0 }), given.top)
+}
+
+spec fn Dimmer.trims(self) -> Trims { @output.slider.trims() }
+spec fn Dimmer.bottom(self) -> Brightness { @output.slider.bottom }
+spec fn Dimmer.is_starting(self) -> Bool { @start.firings_left > 0 }
+
 // When a firing at this level belongs in the present half-wave.
 spec fn Dimmer.due_at(self, level: Brightness) -> Int? {
   firing_time(try @half_wave(), curve.phase_of(level))
@@ -461,10 +554,20 @@ internal spec fn Dimmer.half_wave(self) -> pll.HalfWave? { @tracker.half_wave() 
 
 // The level that the next firing will be planned for.
 internal spec fn Dimmer.driven_level(self) -> Brightness {
-  if @start.firings_left > 0 { @output.start_level } else { @output.level }
+  if @is_starting() { @output.start_level } else { @output.level }
 }
+
+// The least that its floor, its boost and its start give the lamp, whatever the setting.
+internal spec fn Dimmer.held_level(self) -> Int {
+  floor = if @trims().is_learning { min(@floor(), @trims().top) } else { 0 }
+  max(max(floor, @boost()), if @is_starting() { @trims().start_level } else { 0 })
+}
+
+internal spec fn Dimmer.slider(self) -> Slider { @output.slider }
 
 // Whether both have the same idea of the mains, and are waiting for its next crossing.
 internal spec fn Dimmer.is_in_step_with(self, other: Dimmer) -> Bool {
-  identical(@tracker, other.tracker) and @stage is :close_window and other.stage is :close_window
+  identical(@tracker, other.tracker) and @awaits_crossing() and other.awaits_crossing()
 }
+
+internal spec fn Dimmer.awaits_crossing(self) -> Bool { @stage is :close_window }

@@ -1,6 +1,7 @@
 // Rules that need a board, or more than one call. This file is only here for its proofs.
 import ./dimmer { Board, Brightness, DetectorDelay, Dimmer, Edge, Floor, Micros, Setup }
-import ./driver/curve { phase_of }
+import ./driver/curve { firing_time, phase_of }
+import ./driver/slider { brighter_has_no_lower_level }
 
 // A board whose operations only read or write a register, so that any work is the driver's own.
 pub data Registers {
@@ -125,12 +126,15 @@ pub fn brighter_is_no_later(
 
   dim_twin.set_brightness(dim)
   bright_twin.set_brightness(bright)
-  proof curve.brighter_has_no_later_phase(dim_twin.driven_level(), bright_twin.driven_level())
+  proof brighter_has_no_lower_level(dim_twin.slider(), dim, bright_twin.slider(), bright)
+  prove dim_twin.slider() == bright_twin.slider() and dim_twin.floor() == bright_twin.floor()
+  prove dim_twin.boost() <= max(bright_twin.boost(), bright_twin.slider().level_for(bright))
 
   var dim_board = Registers { time: now }, bright_board = Registers { time: now }
   with Board = edit dim_board { dim_twin.on_alarm() }
   with Board = edit bright_board { bright_twin.on_alarm() }
   proof {
+    curve.brighter_has_no_later_phase(dim_twin.driven_level(), bright_twin.driven_level())
     if bright_twin.half_wave() is some(wave) {
       curve.earlier_phase_fires_no_later(
         wave,
@@ -144,9 +148,10 @@ pub fn brighter_is_no_later(
   bright_board.alarm is some(bright_alarm) and bright_alarm <= dim_alarm
 }
 
-// Takes two dimmers that are in step, whatever their fades and lamps have done, through the start
-// of a half-wave. The brighter one really fires no later, unless the other's floor or boost is
-// higher than all that it's given. That's where the rule stops.
+// Takes two dimmers that are in step and have one setup or none, whatever their fades and lamps
+// have done, into a half-wave. The brighter one really fires no later, unless the other has a
+// higher bottom, or a floor, boost or start that's higher than all that the brighter one is given.
+// That's where the rule stops.
 pub fn brighter_fires_first(
   edit dim: Dimmer,
   edit bright: Dimmer,
@@ -155,15 +160,22 @@ pub fn brighter_fires_first(
 ) -> Bool {
   proved require dim.is_in_step_with(bright)
   proved require dim.brightness() <= bright.brightness()
-  proved require max(dim.floor(), dim.boost()) <= bright.driven_level()
+  proved require dim.setup() == bright.setup() and dim.slider().bottom <= bright.slider().bottom
+  proved require dim.held_level() <= bright.driven_level()
   claim result
 
-  proof curve.brighter_has_no_later_phase(dim.driven_level(), bright.driven_level())
+  proof brighter_has_no_lower_level(
+    dim.slider(),
+    dim.brightness(),
+    bright.slider(),
+    bright.brightness(),
+  )
 
   var dim_board = Registers { time: now }, bright_board = Registers { time: now }
   with Board = edit dim_board { dim.on_alarm() }
   with Board = edit bright_board { bright.on_alarm() }
   proof {
+    curve.brighter_has_no_later_phase(dim.driven_level(), bright.driven_level())
     if bright.half_wave() is some(wave) {
       curve.earlier_phase_fires_no_later(
         wave,
@@ -176,6 +188,24 @@ pub fn brighter_fires_first(
   ring(edit dim, edit dim_board, latency)
   ring(edit bright, edit bright_board, latency)
   not (dim_board.has_fired and bright_board.has_fired) or bright_board.time <= dim_board.time
+}
+
+// Takes a dimmer with a setup into a half-wave, whatever its setting, floor, start or boost. The
+// lamp gets no more of that half-wave than the top level would give it.
+pub fn the_top_caps_the_power(edit dimmer: Dimmer, edit board: Registers, latency: u32) {
+  proved require dimmer.awaits_crossing() and not board.has_fired
+  claim if board.has_fired and dimmer.setup() is some(setup) {
+    dimmer.half_wave() is some(wave) and board.time >= firing_time(wave, phase_of(setup.top))
+  }
+
+  with Board = edit board { dimmer.on_alarm() }
+  proof {
+    if dimmer.setup() is some(setup) and dimmer.half_wave() is some(wave) {
+      curve.brighter_fires_no_later(wave, dimmer.driven_level(), wave, setup.top)
+    }
+  }
+
+  ring(edit dimmer, edit board, latency)
 }
 
 // Rings the alarm that the dimmer has asked for, `latency` late.
