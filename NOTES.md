@@ -15,7 +15,7 @@ None.
 9. Once locked, the dimmer keeps the detector's jitter out of the light, however many pulses have gone missing. A pulse moves the estimated crossing by an eighth of its error.
 10. Noise and glitches alone never make a rhythm, and nor does a supply that's too fast or too slow. The first two of the other rules give the limits of that, which the owner has accepted.
 11. The dimmer never takes a lamp past half brightness unasked. A setup's start level counts as asking. Without one, at a lower setting, a lamp that needs more than half to start stays dark, is reported missing and loses its saved floor.
-12. With a setup, the lamp is never given more than the top level, whatever the setting, floor, start or boost. A setup, or its removal, counts from the next half-wave.
+12. With a setup, the lamp is never given more than the top level, whatever the setting, floor, start or boost. That's by the estimated crossings, as in rule 1. A setup, or its removal, counts from the next half-wave.
 13. A setup has 1 <= low <= top <= 65535, a start level from 0 to top, and a start length from 0 to 250. Any other is refused, and changes nothing. Nor does giving the same setup again. Only the caller changes or removes a setup.
 
 ## Other rules

@@ -1,5 +1,5 @@
 # dimmer
-A driver for a flicker-free, leading-edge wall dimmer. It locks onto the noisy zero crossings of 45 to 65 Hz mains with an integer phase-locked loop, learns how lopsided the detector's delay is, fires the switch at the right instant, and learns the lowest level that the lamp can hold. The driver uses no heap and no floating point. A simulator comes with it, so you need no hardware to start.
+A driver for a flicker-free, leading-edge wall dimmer. It locks onto the noisy zero crossings of 45 to 65 Hz mains with an integer phase-locked loop, learns how lopsided the detector's delay is, fires the switch at the right instant, and learns the lowest level that the lamp can hold. An installer can fit it to a lamp with trims and a start. The driver uses no heap and no floating point. A simulator comes with it, so you need no hardware to start.
 
 Add it with `stet add DIR home/dimmer`. For a tour, build the demo with `stet build demo/main.stet -o tmp/demo`, and run `tmp/demo`.
 
@@ -64,9 +64,46 @@ Calls on one Dimmer mustn't overlap, so give both interrupts one priority, and m
 | `poll()` | Moves a fade on, and learns from the lamp. Call it at least once in a half-wave. |
 | `rhythm()` | Is `searching`, `settling` or `locked`. Locking takes 31 clean crossings. |
 | `floor()`, `set_floor(f)` | Save and restore the lowest level that the lamp holds. For a new lamp, set 0. |
-| `is_lamp_missing()` | Says that no current flows, even at half brightness. |
+| `is_lamp_missing()` | Says that no current flows, even at the boost's limit. That's half brightness, unless a setup has a higher start level or a lower top. |
+| `set_setup(s)`, `setup()`, `remove_setup()` | Give, read back and remove an installer's setup (see below). |
+| `brightness()`, `level()` | The setting, and the level that it now gives, leaving out any start or boost. |
 
 A half-wave takes one pulse and three alarms. On x86-64, neither handler has a loop or a division, and no path through one is over 250 instructions, apart from the Board's own. Fades are worked out in `poll`, so that holds during a fade too. test/short_interrupts.py checks it on the machine code, and prints each handler's longest path. For times on your own machine, build and run bench/main.stet, which has given 20 to 60 ns for all of a half-wave's calls.
+
+## Setting up a lamp
+A *setting* is where the slider is, and a *level* is what the lamp is given. Both run from 0 to 65535, and with no setup they're the same, apart from the floor. A setup spreads settings 1 to 65535 evenly over the levels that suit the lamp. Fades and `brightness()` stay in settings.
+
+| In a `Setup` | Range | Default | What it is |
+|-|-|-|-|
+| `low` | 1 to `top` | 1 | The level of setting 1. |
+| `top` | `low` to 65535 | 65535 | The level of setting 65535, and the most that the lamp is ever given. |
+| `start_level` | 0 to `top` | 0 | The least that the lamp is given as it starts, and when it's found dark. |
+| `start_length` | 0 to 250 | 0 | How many half-waves a start lasts. There's one at each switch-on, and after a power cut. |
+| `is_learning` | | true | Whether the floor is learned and kept to. |
+
+1. **Open the whole range.** Fit the lamp, and call `set_floor(0)` and `set_setup(Setup { is_learning: false })`. Each setting is now its own level, and nothing is learned as you try the lamp.
+2. **Find the top.** Slide up until the lamp gets no brighter, or takes as much power as you'll allow. Take `level()` for `top`.
+3. **Find the low.** Slide down slowly until the lamp first blinks. Take `level()` for `low`, and add about 1000 to spare.
+4. **Find the start.** Switch off, and on again at higher and higher settings, until the lamp lights with no delay. Take `level()` for `start_level`, and add about 1000, but stay within the top. A lamp that needs more than the top never lights. Try 10 for `start_length`, and more if the lamp goes out as the start ends.
+5. **Give the setup, and try it.** Switch off, and on at setting 1. The lamp should light at once, drop to its lowest glow and stay lit. Leave learning on, so that a lamp that ages is held up and the slider begins from its new floor at the next switch-on. Turn it off if a loose contact keeps raising the floor.
+6. **Save it.** The dimmer stores nothing. At power-up, call `set_setup` and `set_floor` before you switch on, since a new setup ends a start.
+
+```stet
+import home/dimmer { Setup }
+import home/dimmer/simulator { Bench, Lamp, World }
+
+fn main() {
+  var bench = Bench.new(World { lamp: Lamp { to_start: 0.45, to_hold: 0.2 } })
+  setup = Setup { low: 10_000, top: 60_000, start_level: 42_000, start_length: 10 }
+  bench.dimmer.set_setup(setup) catch _ { Log.line("that setup is out of range") }
+  _ = bench.run(50)  // Half a second, to lock.
+
+  bench.dimmer.set_brightness(1)
+  is_steady = bench.run(1000).all(half_wave => half_wave.is_lit)
+  Console.print("level {bench.dimmer.level()}, lit throughout: {is_steady}")
+}
+```
+A setup that's out of range fails with `InvalidSetup`, and changes nothing. Nor does giving the same one again, so a radio may repeat it.
 
 ## What's proved
 These hold for any pulses, any alarms and any readings of the timer.
@@ -75,11 +112,16 @@ These hold for any pulses, any alarms and any readings of the timer.
 - **Stray pulses do nothing.** Once there's an estimate, a pulse more than 400 us from its expected time changes nothing at all.
 - **A clear crossing keeps the rhythm.** From 45 to 65 Hz, a crossing with just the expected pulse in its window never loses it. Sorting pulses from spikes is only tested.
 - **Jitter is damped.** Once locked, a pulse moves the estimated crossing by an eighth of its error, and the half-wave's length by a 64th, to within 2 us, however many pulses have gone missing. How much of a long run of jitter reaches the light is only tested.
-- **Brighter is never later,** but for a floor or a boost (see below). Take two dimmers that begin a half-wave with the same estimate, and whose alarms are equally late. If both fire, the one that's set brighter fires no later, whatever fades are under way. That two dimmers on one mains do keep the same estimate is only tested. And in estimated half-waves of one length, a higher level's firing time is no later.
+- **Brighter is never later,** but for a floor, a bottom, a start or a boost (see below). Take two dimmers with one setup or none, that begin a half-wave with the same estimate, and whose alarms are equally late. If both fire, the one that's set brighter fires no later, whatever fades are under way. That two dimmers on one mains do keep the same estimate is only tested. And in estimated half-waves of one length, a higher level's firing time is no later.
 - **It fires when its level says.** While there's an estimate, an alarm is always asked for, and each half-wave that begins locked and on gets one at its level's firing time. The switch never fires before that, and does fire when the alarm comes, unless it's been switched off or isn't 500 us clear of the crossings.
 - **Off stays off.** The switch never fires while the brightness is 0. After `set_brightness(0)`, only `set_brightness` or `fade_to` can change that.
-- **On keeps to the floor.** The level is the highest of the setting, the floor and the boost, and neither of those last two is over half brightness. A firing that's already planned keeps its time, so a new level counts from the next half-wave.
-- **`set_floor` replaces the floor,** with a higher or a lower one, and ends any boost. Otherwise the floor rises only for a dropout, and falls only when the lamp is missing. Recognizing a dropout or a missing lamp is only tested.
+- **On keeps to the floor.** With no setup, the lamp is given the highest of the setting, the floor and the boost, and neither of those last two is over half brightness. With one, the slider's level stands for the setting, the floor counts only while learning is on, and the top comes before it. A firing that's already planned keeps its time, so a new level or setup counts from the next half-wave.
+- **The top caps the power.** In a half-wave that begins with a setup, the switch never fires before the top level's time, whatever the setting, floor, start or boost. That's by the estimated crossings, so it doesn't cover the mistimed firings below.
+- **A setup is accepted exactly when it's in range.** One that's refused, or is already in force, changes nothing at all. A new one, or a removal, ends any start or boost, and leaves the setting, a fade and the floor alone. Nothing else changes the setup.
+- **The slider works all the way.** Setting s above 0 gives bottom + (s - 1) x (top - bottom) / 65534, rounded down, or the floor if that's higher and in use, up to the top. `level()` reports that. The bottom is the higher of low and such a floor, up to the top. It's worked out at each switch-on and when a setup or a floor is given, and at no other time.
+- **A start is as long as it says.** One begins at each switch-on, and when the rhythm is found. Each firing that's planned in it is at the start level or above, and only those firings use it up. After the last, the lamp is given `level()`, or any boost.
+- **A dark lamp's boost** begins no lower than the start level, and never passes the top, or the higher of half brightness and the start level.
+- **`set_floor` replaces the floor,** with a higher or a lower one, and ends any boost. Otherwise the floor rises only for a dropout with learning on, and falls only when the lamp is missing. Recognizing a dropout or a missing lamp is only tested.
 - **A lamp that's being screwed in teaches nothing.** While the lamp counts as missing, the floor stays 0 and no dropout is remembered. When it stops counting as missing is only tested.
 - **Nothing is learned without the rhythm.** A `poll` then leaves the floor alone, ends any boost and forgets a single dropout.
 - **A boost is let down slowly.** No reading lowers it by more than 128.
@@ -94,10 +136,10 @@ These hold for any pulses, any alarms and any readings of the timer.
 - A half-wave that's stretched gets a firing for each one that it stands in for, up to five. At 50 Hz and full brightness, it gets two once it's over 12 ms long, and at the lowest setting, 18.8 ms.
 - One of the next four half-waves can get two, if the light is brightened just then or the frequency has dropped.
 - After those, the rule holds again, unless something keeps the lock for longer. Noise that passes for crossings can, and so can a new frequency whose crossings drift through the window.
-- Those firings are mistimed too. If the crossings come 1.3 ms early, the lowest setting flashes at full power for five half-waves.
+- Those firings are mistimed too. If the crossings come 1.3 ms early, the lowest setting flashes at full power for five half-waves. A setup's top can't cap a mistimed firing, here or after a lock onto a flip or a glitch.
 
-**A floor or a boost can put a dimmer setting ahead of a brighter one.** Both raise a lamp above its setting to keep it lit. The brighter setting fires later only while the dimmer one's floor or boost is higher than the brighter one's own level. So the rule always holds from half brightness up, and for lamps that have the same floor and no boost.
-- A boost comes only from a half-wave in which the lamp was dark. It's gone after at most 256 readings in a row of a lit lamp, or 100 more if the lamp was missing. Take two lamps that need 0.3 of a half-wave to start and 0.22 to hold, each with a floor of 12046, on 50 Hz. If they're switched on at 1 and at 15000, the first lights later and is let down later. So the brighter one fires later in 50 half-waves, by up to 71 us. While a boost is let down, one dimmer's firing can also get later during a fade up.
+**A floor, a start or a boost can put a dimmer setting ahead of a brighter one.** Each raises a lamp above its setting to keep it lit. The brighter setting fires later only while one of those is higher for the dimmer one than the brighter one's own level, or while the dimmer one's slider has a higher bottom. So the rule always holds for lamps that have the same floor and bottom, and no start or boost. With no setup, it always holds from half brightness up.
+- A boost comes only from a half-wave in which the lamp was dark. It's gone after at most 256 readings in a row of a lit lamp, or 512 with a start level over half brightness, and 100 more if the lamp was missing. Take two lamps that need 0.3 of a half-wave to start and 0.22 to hold, each with a floor of 12046, on 50 Hz. If they're switched on at 1 and at 15000, the first lights later and is let down later. So the brighter one fires later in 50 half-waves, by up to 71 us. While a boost is let down, one dimmer's firing can also get later during a fade up.
 - A floor lasts. With such lamps and no saved floor, a dimmer at 1 learns one just over 12000. Another at 11500 never drops out, learns nothing, and goes on firing a little later.
 
 **A spike right beside the crossing can be taken for it.** Of three pulses within 200 us of each other, the closer two count as the spike. So a neighboring dimmer that switches just there can shift the firing by twice its spike's width, or a little more. Spikes of up to 100 us cost no half-waves. A wider one that keeps coming within about 450 us of the crossing's pulse can blink the light or keep it off.
@@ -116,4 +158,4 @@ These hold for any pulses, any alarms and any readings of the timer.
 **Missing pulses can make a fast supply look like mains.** If two in three go missing for a whole cycle, a supply of 150 Hz is locked onto as 50 Hz.
 
 ## What's only tested
-That it does lock and stay locked, how near the right instant it fires, how short the interrupts are, and that the floor it finds is the right one for the lamp. The tests run it against the simulator, with jitter, spikes, glitches, missing pulses, a neighboring dimmer, drift, jumps in phase, power cuts, late alarms, fades, slow currents and lamps that drop out. They also compare the loop, the table and the fades with plain versions in floating point. It hasn't been tried on real hardware. NOTES.md has the finer rules.
+That it does lock and stay locked, how near the right instant it fires, how short the interrupts are, that the floor it finds is the right one for the lamp, and that a start lights it. The tests run it against the simulator, with jitter, spikes, glitches, missing pulses, a neighboring dimmer, drift, jumps in phase, power cuts, late alarms, fades, slow currents and lamps that drop out. They also compare the loop, the table and the fades with plain versions in floating point, and the setup's rules with a plain model. It hasn't been tried on real hardware. NOTES.md has the finer rules.

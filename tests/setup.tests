@@ -277,3 +277,30 @@ test "a lamp that's dark at a low start level is boosted past it during the star
   expect_at(waves[200..250], 15_000)
   expect_at(waves[250..], 10_000)
 }
+
+// Whether the lamp is lit in every half-wave, from the first at this setting.
+fn is_lit_at(edit bench: Bench, setting: Brightness) -> Bool {
+  bench.dimmer.set_brightness(setting)
+  bench.run(20).all(wave => wave.is_lit)
+}
+
+test "an installer who follows README.md gets a lamp that starts at once and never blinks" {
+  lamp = Lamp { to_start: each(0.3, 0.45), to_hold: each(0.15, 0.28) }
+  var bench = locked_bench(Setup { is_learning: false }, World { lamp, spikes: 1.0 })
+  bench.dimmer.set_floor(0)
+
+  var setting = 60_000
+  expect is_lit_at(edit bench, setting)
+  top = bench.dimmer.level()
+
+  while is_lit_at(edit bench, setting) { setting -= 250 }
+  low = bench.dimmer.level() + 1000
+
+  while is_lit_at(edit bench, 0) or not is_lit_at(edit bench, setting) { setting += 250 }
+  start_level = bench.dimmer.level() + 1000
+
+  bench.dimmer.set_setup(Setup { low, top, start_level, start_length: 10 })
+  expect not is_lit_at(edit bench, 0)
+  bench.dimmer.set_brightness(1)
+  expect bench.run(2000).all(wave => wave.is_lit) and bench.dimmer.level() == low
+}
