@@ -293,6 +293,8 @@ pub fn Dimmer.poll(edit self) uses Board {
   claim last Board.now() returned now and @brightness() == @fade.at(now)
   claim @floor() >= old @floor() or (@floor() == 0 and @is_lamp_missing())
 
+  // The lamp is boosted, and learned, by the setup that's in force.
+  claim before Lamp.learn(_, _, trims) { trims == (old self).trims() }
   claim @trims().is_learning or @floor() <= old @floor()
 
   // A lamp that's being screwed in teaches nothing about its floor.
