@@ -1,56 +1,9 @@
 // Runs the whole dimmer with an installer's setup, and judges it by when the switch fires.
 import dimmer { Brightness, InvalidSetup, Setup, full_brightness }
 import ../simulator { Bench, HalfWave, Lamp, World }
-
-const clean = World { jitter: 0 }
-const trimmed = Setup { low: 10_000, top: 50_000 }
-
-// A lamp that needs over half brightness to start, and a setup that fits it.
-const stubborn = World { ..clean, lamp: Lamp { to_start: 0.45, to_hold: 0.2 } }
-const fitted = Setup { low: 10_000, top: 60_000, start_level: 42_000, start_length: 10 }
-
-// A dimmer that has locked, and is still off.
-fn locked_bench(setup: Setup?, world: World = clean) -> Bench {
-  var bench = Bench.new(world)
-  if setup is some(given) { bench.dimmer.set_setup(given) }
-  _ = bench.run(200)
-  bench
-}
-
-// When a dimmer with no setup and no floor fires for a filament, if it's set to this level.
-fn firings_at(level: Brightness) -> List<F64> {
-  var bench = locked_bench(none)
-  bench.dimmer.set_brightness(level)
-  bench.run(1)[0].rounded_firings()
-}
-
-fn HalfWave.rounded_firings(self) -> List<F64> { @firings.map(at => at.round()) }
-
-fn expect_at(half_waves: [HalfWave], level: Brightness) {
-  expected = firings_at(level)
-  for wave in half_waves { expect wave.rounded_firings() == expected }
-}
-
-fn expect_never_above(half_waves: [HalfWave], level: Brightness) {
-  earliest = firings_at(level)[0]
-  for wave in half_waves { expect wave.rounded_firings().all(at => at >= earliest) }
-}
-
-// Puts the lamp out of contact for one half-wave.
-fn lose_contact(edit bench: Bench) -> List<HalfWave> {
-  lamp = bench.world.lamp.take()
-  dark = bench.run(1)
-  bench.world.lamp = lamp
-  dark
-}
-
-// Expects each setting to report its level, and to fire at it from the next half-wave.
-fn expect_levels(edit bench: Bench, levels: [(Brightness, Brightness)]) {
-  for (setting, level) in levels {
-    bench.dimmer.set_brightness(setting)
-    expect bench.dimmer.level() == level and bench.dimmer.brightness() == setting
-    expect_at(bench.run(5), level)
-  }
+import ./levels {
+  clean, expect_at, expect_levels, expect_never_above, first_firing, fitted, locked_bench,
+  lose_contact, stubborn, trimmed,
 }
 
 test "the slider runs from the low level to the top, until the setup is removed" {
@@ -203,16 +156,6 @@ fn expect_start(edit bench: Bench, take waves: List<HalfWave> = []) {
   expect waves.all(wave => wave.is_lit)
   expect_at(waves[..10], 42_000)
   expect_at(waves[10..], 10_000)
-}
-
-// Runs until the rhythm is found, and returns the half-wave that has the first firing.
-fn first_firing(edit bench: Bench) -> List<HalfWave> {
-  for _ in 0..50 {
-    waves = bench.run(1)
-    if not waves[0].firings.is_empty() { return waves }
-  }
-
-  panic("it never fired")
 }
 
 test "a lamp gets its start at switch-on and after a power cut, however seldom it's polled" {

@@ -1,0 +1,64 @@
+// Helpers for tests that tell which level a dimmer fired at, on clean mains.
+import dimmer { Brightness, Setup }
+import ../simulator { Bench, HalfWave, Lamp, World }
+
+pub const clean = World { jitter: 0 }
+pub const trimmed = Setup { low: 10_000, top: 50_000 }
+
+// A lamp that needs over half brightness to start, and a setup that fits it.
+pub const stubborn = World { ..clean, lamp: Lamp { to_start: 0.45, to_hold: 0.2 } }
+pub const fitted = Setup { low: 10_000, top: 60_000, start_level: 42_000, start_length: 10 }
+
+// A dimmer that has locked, and is still off.
+pub fn locked_bench(setup: Setup?, world: World = clean) -> Bench {
+  var bench = Bench.new(world)
+  if setup is some(given) { bench.dimmer.set_setup(given) }
+  _ = bench.run(200)
+  bench
+}
+
+// When a dimmer with no setup and no floor fires for a filament, if it's set to this level.
+fn firings_at(level: Brightness) -> List<F64> {
+  var bench = locked_bench(none)
+  bench.dimmer.set_brightness(level)
+  bench.run(1)[0].rounded_firings()
+}
+
+fn HalfWave.rounded_firings(self) -> List<F64> { @firings.map(at => at.round()) }
+
+pub fn expect_at(half_waves: [HalfWave], level: Brightness) {
+  expected = firings_at(level)
+  for wave in half_waves { expect wave.rounded_firings() == expected }
+}
+
+pub fn expect_never_above(half_waves: [HalfWave], level: Brightness) {
+  earliest = firings_at(level)[0]
+  for wave in half_waves { expect wave.rounded_firings().all(at => at >= earliest) }
+}
+
+// Puts the lamp out of contact for one half-wave.
+pub fn lose_contact(edit bench: Bench) -> List<HalfWave> {
+  lamp = bench.world.lamp.take()
+  dark = bench.run(1)
+  bench.world.lamp = lamp
+  dark
+}
+
+// Expects each setting to report its level, and to fire at it from the next half-wave.
+pub fn expect_levels(edit bench: Bench, levels: [(Brightness, Brightness)]) {
+  for (setting, level) in levels {
+    bench.dimmer.set_brightness(setting)
+    expect bench.dimmer.level() == level and bench.dimmer.brightness() == setting
+    expect_at(bench.run(5), level)
+  }
+}
+
+// Runs until the rhythm is found, and returns the half-wave that has the first firing.
+pub fn first_firing(edit bench: Bench) -> List<HalfWave> {
+  for _ in 0..50 {
+    waves = bench.run(1)
+    if not waves[0].firings.is_empty() { return waves }
+  }
+
+  panic("it never fired")
+}
