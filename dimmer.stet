@@ -15,6 +15,7 @@ import ./driver/output { Output }
 import ./driver/pll
 import ./driver/pulse { Pulse }
 import ./driver/setup { Trims }
+import ./driver/share { full_share }
 import ./driver/slider { Slider }
 import ./driver/start { Start }
 import ./driver/tracker { Tracker }
@@ -26,9 +27,13 @@ pub type DetectorDelay = pll.DetectorDelay
 pub type Floor = lamp.Floor
 pub type Rhythm = tracker.Rhythm
 pub type Setup = setup.Setup
+pub type Share = share.Share
 
 // A setup needs 1 <= low <= top <= 65535, a start level from 0 to top, and a length from 0 to 250.
 pub data InvalidSetup {}
+
+// A share has to be from 10 to 100.
+pub data InvalidShare {}
 
 pub const full_brightness = curve.full_brightness
 
@@ -108,6 +113,7 @@ pub type Dimmer {
     set_setup,
     remove_setup,
     set_floor,
+    set_share,
     set_brightness,
     fade_to,
     poll,
@@ -163,7 +169,7 @@ pub fn Dimmer.new(detector_delay: DetectorDelay) -> Dimmer {
     feedback: Feedback.new(),
     start: Start.new(0),
     fade: Fade.steady(0),
-    output: Output.new(Lamp.new(0), Slider.new(none, 0), 0),
+    output: Output.new(Lamp.new(0), Slider.new(none, 0), full_share, 0),
   }
 }
 
@@ -173,16 +179,18 @@ pub fn Dimmer.rhythm(self) -> Rhythm { @tracker.rhythm() }
 // The setting, or how far a fade had got at the last `poll`. A new fade updates it too.
 pub fn Dimmer.brightness(self) -> Brightness { @output.brightness }
 
-// The level that the setting now gives, leaving out any start or boost. It can be taken for a trim.
+// The level that the setting and the share now give, leaving out any start or boost. At a share of
+// 100, it can be taken for a trim.
 pub fn Dimmer.level(self) -> Brightness {
   claim result
     == if @brightness() == 0 {
       0
     } else if @setup() is some(given) {
       on_slider = @bottom() + (@brightness() - 1) * (given.top - @bottom()) / 65_534
-      min(max(on_slider, if given.is_learning { @floor() } else { 0 }), given.top)
+      asked = max(on_slider * @share() / 100, given.low)
+      min(max(asked, if given.is_learning { @floor() } else { 0 }), given.top)
     } else {
-      max(@brightness(), @floor())
+      max(max(@brightness() * @share() / 100, 1), @floor())
     }
 
   // It's what the lamp is given, once any start or boost is over.
@@ -231,7 +239,18 @@ fn Dimmer.change_setup(edit self, trims: Trims?) {
   var lamp = @output.lamp
   lamp.end_boost()
   @start = Start.new(0)
-  @output = Output.new(lamp, Slider.new(trims, lamp.floor), @brightness())
+  @output = Output.new(lamp, Slider.new(trims, lamp.floor), @share(), @brightness())
+}
+
+// The percentage of its level that the setting is given.
+pub fn Dimmer.share(self) -> Share { @output.share }
+
+// Cuts the level to this percentage from the next half-wave on, but not below a setup's low level
+// or the lamp's floor. The setting and any fade carry on as they were, and starts and boosts aren't
+// cut.
+pub fn Dimmer.set_share(edit self, percent: Int) fails InvalidShare {
+  new_share = Share.of(percent) else fail InvalidShare {}
+  @output = Output.new(@output.lamp, @output.slider, new_share, @brightness())
 }
 
 // The lowest level that the lamp is known to hold. While it's on, it's given no less, unless a
@@ -246,10 +265,12 @@ pub fn Dimmer.set_floor(edit self, floor: Floor) {
   // Nothing of the old floor is left to keep the light too bright.
   claim @has_fresh_bottom()
   claim if @setup() is none {
-    @driven_level() == if @brightness() == 0 { 0 } else { max(@brightness(), floor) }
+    asked = max(@brightness() * @share() / 100, 1)
+    @driven_level() == if @brightness() == 0 { 0 } else { max(asked, floor) }
   }
 
-  @output = Output.new(Lamp.new(floor), Slider.new(@output.slider.setup, floor), @brightness())
+  new_slider = Slider.new(@output.slider.setup, floor)
+  @output = Output.new(Lamp.new(floor), new_slider, @share(), @brightness())
 }
 
 // Whether the lamp has drawn no current for about a second, even at the boost's limit.
@@ -259,10 +280,9 @@ pub fn Dimmer.is_lamp_missing(self) -> Bool { @output.lamp.is_missing }
 pub fn Dimmer.set_brightness(edit self, brightness: Brightness) {
   claim @brightness() == brightness and @fade.from == brightness and @fade.to == brightness
 
-  // Only off, or a setting that's as bright, ends a boost.
+  // Only off, or a setting that's as bright after the cut, ends a boost.
   claim @boost() == (old self).boost()
-    or (@boost() == 0
-      and (brightness == 0 or @slider().level_for(brightness) >= (old self).boost()))
+    or (@boost() == 0 and (brightness == 0 or @output.asked_level() >= (old self).boost()))
 
   @fade = Fade.steady(brightness)
   @drive(@output.lamp, brightness)
@@ -332,7 +352,7 @@ fn Dimmer.drive(edit self, take lamp: Lamp, brightness: Brightness) {
   proved require lamp.boost <= boost_limit(@output.slider.trims())
 
   if @brightness() == 0 and brightness > 0 {
-    @output = Output.new(lamp, Slider.new(@output.slider.setup, lamp.floor), brightness)
+    @output = Output.new(lamp, Slider.new(@output.slider.setup, lamp.floor), @share(), brightness)
     @start = Start.new(@output.slider.trims().start_length)
   } else {
     @output.update(lamp, brightness)

@@ -300,3 +300,32 @@ test "a half-wave whose alarm is too late to fire isn't counted in a start" {
   for n in 102..=105 { dimmer.cross(n) }
   expect Board.firings == [1_022_000, 1_032_000, 1_048_800]
 }
+
+// Runs on with a poll every 2 ms, until this long after `locked_dimmer` returned.
+fn Dimmer.poll_until(edit self, ms: Int) {
+  while Board.time < 1_001_000 + ms * 1000 {
+    next = Board.time + 2000
+    if next % 10_000 == 1000 { @cross(next / 10_000) } else { @run_until(next) }
+    @poll()
+  }
+}
+
+test "a share cuts the level at once, and leaves a fade on its course" {
+  var dimmer = locked_dimmer(60_000)
+  dimmer.fade_to(20_000, 2000)
+  dimmer.poll_until(1000)
+  expect dimmer.brightness() == 40_000 and dimmer.level() == 40_000
+  dimmer.set_share(25)
+  expect dimmer.brightness() == 40_000 and dimmer.level() == 10_000
+  dimmer.poll_until(2000)
+  expect dimmer.brightness() == 20_000 and dimmer.level() == 5000
+}
+
+test "a share counts from the next half-wave, with no poll" {
+  var dimmer = locked_dimmer(full_brightness)
+  dimmer.set_share(50)
+  dimmer.cross(101)
+  dimmer.set_share(100)
+  for n in 102..=103 { dimmer.cross(n) }
+  expect Board.firings == [1_002_000, 1_016_081, 1_022_000]
+}

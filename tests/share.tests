@@ -1,0 +1,101 @@
+// Runs the whole dimmer with a share, and judges it by when the switch fires.
+import dimmer { InvalidShare, Setup }
+import ../simulator { Bench, HalfWave, World }
+import ./levels {
+  clean, expect_at, expect_levels, expect_never_above, first_firing, fitted, locked_bench, stubborn,
+  trimmed,
+}
+
+test "a share cuts the level and not the setting, and lasts through switching off" {
+  var bench = locked_bench(none)
+  bench.dimmer.set_share(50)
+  expect_levels(edit bench, [(65_535, 32_767), (40_000, 20_000), (1, 1), (0, 0)])
+  expect bench.run(50).all(wave => wave.firings.is_empty())
+  expect_levels(edit bench, [(40_000, 20_000)])
+
+  bench.dimmer.set_share(100)
+  expect_at(bench.run(5), 40_000)
+}
+
+test "the cut stops at a setup's low level, and the share outlasts the setup" {
+  var bench = locked_bench(none)
+  bench.dimmer.set_share(60)
+  bench.dimmer.set_setup(trimmed)
+  expect_levels(edit bench, [(65_535, 30_000), (32_768, 18_000), (1, 10_000)])
+
+  bench.dimmer.remove_setup()
+  expect bench.dimmer.share() == 60
+  expect_levels(edit bench, [(32_768, 19_660)])
+}
+
+// Expects the rest of a start of `fitted`, and then half of its top, with the lamp lit throughout.
+fn expect_start_then_half(edit bench: Bench, take waves: List<HalfWave> = []) {
+  while waves.size < 1010 {
+    expect bench.dimmer.level() == 30_000
+    waves += bench.run(1)
+  }
+
+  expect waves.all(wave => wave.is_lit)
+  expect_at(waves[..10], 42_000)
+  expect_at(waves[10..], 30_000)
+}
+
+test "a start isn't cut, at switch-on or after a power cut" {
+  var bench = locked_bench(fitted, stubborn)
+  bench.dimmer.set_share(50)
+  bench.dimmer.set_brightness(65_535)
+  expect_start_then_half(edit bench)
+
+  bench.world.has_power = false
+  _ = bench.run(100)
+  bench.world.has_power = true
+  expect_start_then_half(edit bench, first_firing(edit bench))
+}
+
+test "giving a share doesn't end a start, or begin one" {
+  var bench = locked_bench(fitted, stubborn)
+  bench.dimmer.set_share(60)
+  bench.dimmer.set_brightness(65_535)
+  waves = bench.run(4)
+  bench.dimmer.set_share(50)
+  expect_start_then_half(edit bench, waves)
+}
+
+test "an empty socket is still noticed" {
+  var bench = locked_bench(none, World { ..clean, lamp: none })
+  bench.dimmer.set_share(10)
+  bench.dimmer.set_brightness(60_000)
+  waves = bench.run(300)
+  expect_at(waves[..1], 6000)
+  expect_never_above(waves, 32_768)
+  expect bench.dimmer.is_lamp_missing() and bench.dimmer.share() == 10
+}
+
+test "a share that's out of range is refused, and changes nothing" {
+  var bench = locked_bench(none)
+  expect bench.dimmer.share() == 100
+  bench.dimmer.set_share(70)
+  expect_levels(edit bench, [(65_535, 45_874)])
+
+  for percent in [9, 101, 0, -1, Int.min_value(), Int.max_value()] {
+    expect bench.dimmer.set_share(percent) fails InvalidShare {}
+    expect bench.dimmer.share() == 70 and bench.dimmer.level() == 45_874
+  }
+
+  bench.dimmer.set_share(10)
+  expect bench.dimmer.share() == 10 and bench.dimmer.level() == 6553
+}
+
+test "the cut stops at the floor, unless learning is off" {
+  var bench = locked_bench(none)
+  bench.dimmer.set_share(50)
+  bench.dimmer.set_floor(20_000)
+  expect_levels(edit bench, [(1, 20_000), (40_000, 20_000), (40_002, 20_001)])
+
+  // The floor is the slider's bottom now, so the middle setting asks for 35_000.
+  bench.dimmer.set_setup(trimmed)
+  expect_levels(edit bench, [(1, 20_000), (32_768, 20_000), (65_535, 25_000)])
+
+  bench.dimmer.set_setup(Setup { ..trimmed, is_learning: false })
+  expect_levels(edit bench, [(1, 10_000), (32_768, 15_000), (65_535, 25_000)])
+}
