@@ -1,5 +1,5 @@
 // Compares the real firings of two dimmers on the same mains, one set brighter than the other.
-import dimmer { Brightness, Floor, full_brightness }
+import dimmer { Brightness, Floor, Share, full_brightness }
 import ../simulator { Bench, HalfWave, Lamp, World }
 
 const led = Lamp { to_start: 0.3, to_hold: 0.22 }
@@ -53,6 +53,24 @@ test "while the lamps stay lit, a brighter setting never fires later, through an
     expect twins.lags(1)[0] <= 0.0
     twins.fade_to(min(step.a, step.b), max(step.a, step.b), step.duration_ms)
     expect twins.lags(step.half_waves).all(lag => lag <= 0.0)
+  }
+}
+
+test "between dimmers with one share, a brighter setting never fires later, as that share changes" (
+  steps: Steps,
+  shares: (Share, Share),
+  seed: u8,
+) {
+  var twins = Twins.new(World { lamp: led, spikes: 1.0, miss_chance: 0.02 }, led_floor, seed)
+  twins.fade_to(full_brightness, full_brightness)
+  expect twins.lags(1)[0] <= 0.0
+  for step in steps + [Step { a: 1, b: 60_000, duration_ms: 2000, half_waves: 150 }] {
+    twins.fade_to(min(step.a, step.b), max(step.a, step.b), step.duration_ms)
+    for share in [shares.0, shares.1] {
+      twins.dim.dimmer.set_share(share)
+      twins.bright.dimmer.set_share(share)
+      expect twins.lags(step.half_waves).all(lag => lag <= 0.0)
+    }
   }
 }
 

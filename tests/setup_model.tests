@@ -1,5 +1,6 @@
-// Compares the whole dimmer, one half-wave at a time, with a plain model of the rules for a setup.
-import dimmer { Brightness, Floor, Setup }
+// Compares the whole dimmer, one half-wave at a time, with a plain model of the rules for a setup
+// and a share.
+import dimmer { Brightness, Floor, Setup, Share }
 import ../driver/curve { phase_of }
 import ../simulator { Bench, HalfWave, Lamp, World }
 
@@ -8,6 +9,7 @@ data Seen { level: Int, is_lit: Bool, was_lit: Bool }
 type Model {
   setup: Setup? = none,
   setting: Int = 0,
+  share: Int = 100,
   bottom: Int = 1,
   floor: Int = 0,
   boost: Int = 0,
@@ -35,12 +37,14 @@ fn Model.work_out_bottom(edit self) {
 
 fn Model.slider_level(self) -> Int { @bottom + (@setting - 1) * (@rules().top - @bottom) / 65_534 }
 
+fn Model.cut_level(self) -> Int { max(@slider_level() * @share / 100, @rules().low) }
+
 fn Model.level(self) -> Int {
-  if @setting == 0 { 0 } else { min(max(@slider_level(), @floor_in_use()), @rules().top) }
+  if @setting == 0 { 0 } else { min(max(@cut_level(), @floor_in_use()), @rules().top) }
 }
 
 fn Model.end_needless_boost(edit self) {
-  if @setting == 0 or @slider_level() >= @boost { @boost = 0 }
+  if @setting == 0 or @cut_level() >= @boost { @boost = 0 }
 }
 
 fn Model.set_brightness(edit self, setting: Int) {
@@ -57,6 +61,11 @@ fn Model.set_setup(edit self, setup: Setup?) {
   if setup == @setup { return }
   self = Model { ..self, setup, boost: 0, start_left: 0 }
   @work_out_bottom()
+}
+
+fn Model.set_share(edit self, share: Int) {
+  @share = share
+  @end_needless_boost()
 }
 
 fn Model.set_floor(edit self, floor: Int) {
@@ -128,6 +137,7 @@ type Action =
   | give_again
   | remove
   | set_floor(Floor)
+  | set_share(Share)
   | fit_lamp(Need, Need)
   | take_lamp_out
   | cut_power
@@ -167,6 +177,10 @@ fn Pair.act(edit self, action: Action) {
       @bench.dimmer.set_floor(floor)
       @model.set_floor(floor)
     }
+    :set_share(share) => {
+      @bench.dimmer.set_share(share)
+      @model.set_share(share)
+    }
     :fit_lamp(a, b) => {
       @bench.world.lamp = Lamp { to_start: F64(max(a, b)) / 100.0, to_hold: F64(min(a, b)) / 100.0 }
     }
@@ -201,7 +215,16 @@ fn Pair.compare(edit self, wave: HalfWave) {
   light = @bench.dimmer
   expect light.brightness() == @model.setting and light.level() == @model.level()
   expect light.floor() == @model.floor and light.is_lamp_missing() == @model.is_missing
-  expect light.setup() == @model.setup
+  expect light.setup() == @model.setup and light.share() == @model.share
+}
+
+fn expect_as_modeled(steps: [(Action, Wait)]) {
+  var pair = Pair { bench: Bench.new(World { jitter: 0 }), model: Model {} }
+  _ = pair.bench.run(100)
+  for (action, wait) in steps {
+    pair.act(action)
+    pair.run(wait)
+  }
 }
 
 test "with any setups, settings, floors, lamps and power cuts, it fires as the model does" (
@@ -214,10 +237,18 @@ test "with any setups, settings, floors, lamps and power cuts, it fires as the m
     (:set(1), 300),
   ]
 
-  var pair = Pair { bench: Bench.new(World { jitter: 0 }), model: Model {} }
-  _ = pair.bench.run(100)
-  for (action, wait) in opening + steps {
-    pair.act(action)
-    pair.run(wait)
-  }
+  expect_as_modeled(opening + steps)
+}
+
+test "after a bright lamp is cut by any share, it fires as the model does" (
+  share: Share,
+  wait: Wait,
+  steps: Steps,
+) {
+  opening: List<(Action, Wait)> = [
+    (:fit_lamp(30, 22), 1),
+    (:set(50_000), 5),
+    (:set_share(share), wait),
+  ]
+  expect_as_modeled(opening + steps)
 }

@@ -1,9 +1,9 @@
 // Runs the whole dimmer with a share, and judges it by when the switch fires.
 import dimmer { InvalidShare, Setup }
-import ../simulator { Bench, HalfWave, World }
+import ../simulator { Bench, HalfWave, Lamp, World }
 import ./levels {
-  clean, expect_at, expect_levels, expect_never_above, first_firing, fitted, locked_bench, stubborn,
-  trimmed,
+  clean, expect_at, expect_levels, expect_never_above, first_firing, fitted, locked_bench,
+  lose_contact, stubborn, trimmed,
 }
 
 test "a share cuts the level and not the setting, and lasts through switching off" {
@@ -98,4 +98,62 @@ test "the cut stops at the floor, unless learning is off" {
 
   bench.dimmer.set_setup(Setup { ..trimmed, is_learning: false })
   expect_levels(edit bench, [(1, 10_000), (32_768, 15_000), (65_535, 25_000)])
+}
+
+test "a boost isn't cut, and is let down to the level after the cut" {
+  var bench = locked_bench(fitted, stubborn)
+  bench.dimmer.set_share(50)
+  bench.dimmer.set_brightness(65_535)
+  _ = bench.run(50)
+  waves = lose_contact(edit bench) + bench.run(2)
+  expect_at(waves[2..], 42_000)
+
+  bench.dimmer.set_share(40)
+  expect bench.dimmer.level() == 24_000
+  expect_at(bench.run(2)[1..], 42_000 - 128)
+  expect bench.run(200).all(wave => wave.is_lit)
+  expect_at(bench.run(10), 24_000)
+}
+
+const led = World { ..clean, lamp: Lamp { to_start: 0.3, to_hold: 0.22 } }
+
+test "a lamp that goes out under a cut is relit and learned, and the floor outlasts the cut" {
+  var bench = locked_bench(Setup {}, led)
+  bench.dimmer.set_brightness(60_000)
+  _ = bench.run(10)
+  bench.dimmer.set_share(10)
+  _ = bench.run(500)
+  floor = bench.dimmer.floor()
+  expect 12_000 < floor < 12_500 and bench.dimmer.level() == floor
+  expect bench.run(1000).all(wave => wave.is_lit)
+
+  // A share isn't a switch-on, so the slider's bottom hasn't moved.
+  bench.dimmer.set_share(100)
+  expect bench.dimmer.floor() == floor and bench.dimmer.level() == 60_000
+}
+
+// README.md gives these two as limits.
+test "a floor that's learned under a cut can be above the level from before it" {
+  var bench = locked_bench(none, led)
+  bench.dimmer.set_brightness(30_000)
+  _ = bench.run(10)
+  bench.dimmer.set_brightness(11_500)
+  expect bench.run(500).all(wave => wave.is_lit) and bench.dimmer.level() == 11_500
+  bench.dimmer.set_share(90)
+  _ = bench.run(500)
+  expect bench.dimmer.level() == bench.dimmer.floor() and bench.dimmer.floor() > 11_500
+}
+
+test "with no start level, a lamp that needs over half brightness to start stays dark under a cut" {
+  var bench = locked_bench(none, stubborn)
+  bench.dimmer.set_floor(10_000)
+  bench.dimmer.set_share(50)
+  bench.dimmer.set_brightness(65_535)
+  waves = bench.run(300)
+  expect_never_above(waves, 32_768)
+  expect waves.all(wave => wave.firings.size == 1 and not wave.is_lit)
+  expect bench.dimmer.is_lamp_missing() and bench.dimmer.floor() == 0
+
+  bench.dimmer.set_share(100)
+  expect bench.run(10).all(wave => wave.is_lit)
 }
