@@ -135,6 +135,9 @@ pub type Dimmer {
   // A setup only comes and goes by hand.
   claim every pub method except [set_setup, remove_setup] { @setup() == old @setup() }
 
+  // Only the caller changes the share.
+  claim every pub method except [set_share] { @share() == old @share() }
+
   // Each switch-on works out the slider's bottom, and begins a start.
   claim every pub method {
     if old @brightness() == 0 and @brightness() > 0 {
@@ -160,7 +163,7 @@ pub type Dimmer {
 // comes, in microseconds, as the mean of its two directions.
 pub fn Dimmer.new(detector_delay: DetectorDelay) -> Dimmer {
   claim result.is_off() and result.floor() == 0 and result.rhythm() is :searching
-  claim result.setup() is none
+  claim result.setup() is none and result.share() == 100
 
   Dimmer {
     tracker: Tracker.new(detector_delay),
@@ -249,6 +252,28 @@ pub fn Dimmer.share(self) -> Share { @output.share }
 // or the lamp's floor. The setting and any fade carry on as they were, and starts and boosts aren't
 // cut.
 pub fn Dimmer.set_share(edit self, percent: Int) fails InvalidShare {
+  claim succeeds == (10 <= percent <= 100)
+  claim if fails or old @share() == percent {
+    identical(self, old self)
+  } else {
+    @share() == percent
+  }
+
+  // It never switches the light on or off.
+  claim @brightness() == old @brightness()
+  claim (@driven_level() == 0) == ((old self).driven_level() == 0)
+
+  // A lower share never gives a higher level, with or without any start or boost.
+  claim if @share() <= old @share() {
+    @level() <= old @level() and @driven_level() <= (old self).driven_level()
+  } else {
+    @level() >= old @level() and @driven_level() >= (old self).driven_level()
+  }
+
+  // It takes nothing from what the lamp needs.
+  claim @brightness() == 0 or @driven_level() >= (old self).held_level()
+  claim @boost() == (old self).boost() or @asked_level() >= (old self).boost()
+
   new_share = Share.of(percent) else fail InvalidShare {}
   @output = Output.new(@output.lamp, @output.slider, new_share, @brightness())
 }
@@ -282,7 +307,7 @@ pub fn Dimmer.set_brightness(edit self, brightness: Brightness) {
 
   // Only off, or a setting that's as bright after the cut, ends a boost.
   claim @boost() == (old self).boost()
-    or (@boost() == 0 and (brightness == 0 or @output.asked_level() >= (old self).boost()))
+    or (@boost() == 0 and (brightness == 0 or @asked_level() >= (old self).boost()))
 
   @fade = Fade.steady(brightness)
   @drive(@output.lamp, brightness)
@@ -585,6 +610,7 @@ internal spec fn Dimmer.held_level(self) -> Int {
   max(max(floor, @boost()), if @is_starting() { @trims().start_level } else { 0 })
 }
 
+internal spec fn Dimmer.asked_level(self) -> Brightness { @output.asked_level() }
 internal spec fn Dimmer.slider(self) -> Slider { @output.slider }
 
 // Whether both have the same idea of the mains, and are waiting for its next crossing.

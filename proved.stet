@@ -1,6 +1,7 @@
 // Rules that need a board, or more than one call. This file is only here for its proofs.
 import ./dimmer { Board, Brightness, DetectorDelay, Dimmer, Edge, Floor, Micros, Setup }
 import ./driver/curve { firing_time, phase_of }
+import ./driver/share { a_cut_keeps_the_order }
 import ./driver/slider { brighter_has_no_lower_level }
 
 // A board whose operations only read or write a register, so that any work is the driver's own.
@@ -27,6 +28,7 @@ pub type Call =
   | set_floor(Floor)
   | set_setup(Setup)
   | remove_setup
+  | set_share(Int)
   | start_over(DetectorDelay)
 
 // No call, in any state and at any time, hangs, uses the heap or crashes.
@@ -45,6 +47,7 @@ pub fn any_call(edit dimmer: Dimmer, edit board: Registers, call: Call) {
       :set_floor(floor) => dimmer.set_floor(floor)
       :set_setup(setup) => dimmer.set_setup(setup) catch _ {}
       :remove_setup => dimmer.remove_setup()
+      :set_share(percent) => dimmer.set_share(percent) catch _ {}
       :start_over(delay) => dimmer = Dimmer.new(delay)
     }
   }
@@ -128,7 +131,14 @@ pub fn brighter_is_no_later(
   bright_twin.set_brightness(bright)
   proof brighter_has_no_lower_level(dim_twin.slider(), dim, bright_twin.slider(), bright)
   prove dim_twin.slider() == bright_twin.slider() and dim_twin.floor() == bright_twin.floor()
-  prove dim_twin.boost() <= max(bright_twin.boost(), bright_twin.slider().level_for(bright))
+  proof a_cut_keeps_the_order(
+    dim_twin.slider().level_for(dim),
+    bright_twin.slider().level_for(bright),
+    dim_twin.share(),
+    dim_twin.slider().trims().low,
+  )
+  prove dim_twin.asked_level() <= bright_twin.asked_level()
+  prove dim_twin.boost() <= max(bright_twin.boost(), bright_twin.asked_level())
 
   var dim_board = Registers { time: now }, bright_board = Registers { time: now }
   with Board = edit dim_board { dim_twin.on_alarm() }
@@ -148,10 +158,10 @@ pub fn brighter_is_no_later(
   bright_board.alarm is some(bright_alarm) and bright_alarm <= dim_alarm
 }
 
-// Takes two dimmers that are in step and have one setup or none, whatever their fades and lamps
-// have done, into a half-wave. The brighter one really fires no later, unless the other has a
-// higher bottom, or a floor, boost or start that's higher than all that the brighter one is given.
-// That's where the rule stops.
+// Takes two dimmers that are in step, with one share and one setup or none, whatever their fades
+// and lamps have done, into a half-wave. The brighter one really fires no later, unless the other
+// has a higher bottom, or a floor, boost or start that's higher than all that the brighter one is
+// given. That's where the rule stops.
 pub fn brighter_fires_first(
   edit dim: Dimmer,
   edit bright: Dimmer,
@@ -159,7 +169,7 @@ pub fn brighter_fires_first(
   latency: u32,
 ) -> Bool {
   proved require dim.is_in_step_with(bright)
-  proved require dim.brightness() <= bright.brightness()
+  proved require dim.brightness() <= bright.brightness() and dim.share() == bright.share()
   proved require dim.setup() == bright.setup() and dim.slider().bottom <= bright.slider().bottom
   proved require dim.held_level() <= bright.driven_level()
   claim result
@@ -169,6 +179,12 @@ pub fn brighter_fires_first(
     dim.brightness(),
     bright.slider(),
     bright.brightness(),
+  )
+  proof a_cut_keeps_the_order(
+    dim.slider().level_for(dim.brightness()),
+    bright.slider().level_for(bright.brightness()),
+    dim.share(),
+    dim.slider().trims().low,
   )
 
   var dim_board = Registers { time: now }, bright_board = Registers { time: now }

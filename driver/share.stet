@@ -11,3 +11,14 @@ pub type Share = Int where min_share <= it <= full_share
 pub fn cut(level: Brightness, share: Share, low: Brightness) -> Brightness {
   if level == 0 { 0 } else { max(level * share / full_share, low) }
 }
+
+pub proof fn a_cut_keeps_the_order(
+  dim: Brightness,
+  bright: Brightness,
+  share: Share,
+  low: Brightness,
+) {
+  require dim <= bright
+
+  claim cut(dim, share, low) <= cut(bright, share, low)
+}
