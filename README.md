@@ -1,5 +1,5 @@
 # dimmer
-A driver for a flicker-free, leading-edge wall dimmer. It locks onto the noisy zero crossings of 45 to 65 Hz mains with an integer phase-locked loop, learns how lopsided the detector's delay is, fires the switch at the right instant, and learns the lowest level that the lamp can hold. An installer can fit it to a lamp with trims and a start. The driver uses no heap and no floating point. A simulator comes with it, so you need no hardware to start.
+A driver for a flicker-free, leading-edge wall dimmer. It locks onto the noisy zero crossings of 45 to 65 Hz mains with an integer phase-locked loop, learns how lopsided the detector's delay is, fires the switch at the right instant, and learns the lowest level that the lamp can hold. An installer can fit it to a lamp with trims and a start, and firmware can turn the light down by a share while it's hot. The driver uses no heap and no floating point. A simulator comes with it, so you need no hardware to start.
 
 Add it with `stet add DIR home/dimmer`. For a tour, build the demo with `stet build demo/main.stet -o tmp/demo`, and run `tmp/demo`.
 
@@ -66,12 +66,13 @@ Calls on one Dimmer mustn't overlap, so give both interrupts one priority, and m
 | `floor()`, `set_floor(f)` | Save and restore the lowest level that the lamp holds. For a new lamp, set 0. |
 | `is_lamp_missing()` | Says that no current flows, even at the boost's limit. That's half brightness, unless a setup has a higher start level or a lower top. |
 | `set_setup(s)`, `setup()`, `remove_setup()` | Give, read back and remove an installer's setup (see below). |
-| `brightness()`, `level()` | The setting, and the level that it now gives, leaving out any start or boost. |
+| `set_share(p)`, `share()` | Cut the level to `p` percent, from 10 to 100, and read that back (see below). |
+| `brightness()`, `level()` | The setting, and the level that it now gives after any cut, leaving out any start or boost. |
 
 A half-wave takes one pulse and three alarms. On x86-64, neither handler has a loop or a division, and no path through one is over 250 instructions, apart from the Board's own. Fades are worked out in `poll`, so that holds during a fade too. test/short_interrupts.py checks it on the machine code, and prints each handler's longest path. For times on your own machine, build and run bench/main.stet, which has given 20 to 60 ns for all of a half-wave's calls.
 
 ## Setting up a lamp
-A *setting* is where the slider is, and a *level* is what the lamp is given. Both run from 0 to 65535, and with no setup they're the same, apart from the floor. A setup spreads settings 1 to 65535 evenly over the levels that suit the lamp. Fades and `brightness()` stay in settings.
+A *setting* is where the slider is, and a *level* is what the lamp is given. Both run from 0 to 65535, and with no setup they're the same, apart from the floor and the share. A setup spreads settings 1 to 65535 evenly over the levels that suit the lamp. Fades and `brightness()` stay in settings.
 
 | In a `Setup` | Range | Default | What it is |
 |-|-|-|-|
@@ -81,7 +82,7 @@ A *setting* is where the slider is, and a *level* is what the lamp is given. Bot
 | `start_length` | 0 to 250 | 0 | How many half-waves a start lasts. There's one at each switch-on, and after a power cut. |
 | `is_learning` | | true | Whether the floor is learned and kept to. |
 
-1. **Open the whole range.** Fit the lamp, and call `set_floor(0)` and `set_setup(Setup { is_learning: false })`. Each setting is now its own level, and nothing is learned as you try the lamp.
+1. **Open the whole range.** Fit the lamp, and call `set_share(100)`, `set_floor(0)` and `set_setup(Setup { is_learning: false })`. Each setting is now its own level, and nothing is learned as you try the lamp. Always set up a lamp at a share of 100, since a lower one cuts the levels that you're trying. If the dimmer is hot, let it cool first.
 2. **Find the top.** Slide up until the lamp gets no brighter, or takes as much power as you'll allow. Take `level()` for `top`.
 3. **Find the low.** Slide down slowly until the lamp first blinks. Take `level()` for `low`, and add about 1000 to spare.
 4. **Find the start.** Switch off, and on again at higher and higher settings, until the lamp lights with no delay. Take `level()` for `start_level`, and add about 1000, but stay within the top. A lamp that needs more than the top never lights. Try 10 for `start_length`, and more if the lamp goes out as the start ends.
@@ -105,6 +106,29 @@ fn main() {
 ```
 A setup that's out of range fails with `InvalidSetup`, and changes nothing. Nor does giving the same one again, so a radio may repeat it.
 
+## Turning it down while it's hot
+Call `set_share` with a whole percentage from 10 to 100, and with 100 once the dimmer has cooled. The level that the setting asks for is multiplied by the share, and rounded down. So it's a share of the level, and not of the watts. `level()` has the cut at once, and firings from the next half-wave. The user's slider and any fade carry on as they were.
+```stet
+import home/dimmer/simulator { Bench, World }
+
+fn main() {
+  var bench = Bench.new(World {})
+  bench.dimmer.set_brightness(40_000)
+  for percent in [50, 100] {  // It gets hot, and then cools.
+    bench.dimmer.set_share(percent) catch _ { Log.line("that share is out of range") }
+    _ = bench.run(100)
+    light = bench.dimmer
+    Console.print("share {light.share()}: setting {light.brightness()}, level {light.level()}")
+  }
+}
+```
+- A share that's out of range fails with `InvalidShare`, and changes nothing.
+- A new dimmer has 100, and only `set_share` changes that. A share lasts through switching off, a power cut that the board outlives, and a change of setup.
+- The cut stops at a setup's low level, or at 1 with no setup. The lamp's floor still holds the level up.
+- Starts and boosts aren't cut, so a lamp still lights and an empty socket is still noticed. Giving a share isn't a switch-on, and doesn't end a start.
+
+So a share isn't a limit on power (see below). If the dimmer stays too hot, switch it off.
+
 ## What's proved
 These hold for any pulses, any alarms and any readings of the timer.
 - **At most one firing in a half-wave.** Between any two firings lies an estimated crossing, at least 500 us from both. So it holds of true half-waves while the estimate is within 500 us of the true crossings, which is only tested, and isn't so after a jump in phase (see below).
@@ -112,13 +136,16 @@ These hold for any pulses, any alarms and any readings of the timer.
 - **Stray pulses do nothing.** Once there's an estimate, a pulse more than 400 us from its expected time changes nothing at all.
 - **A clear crossing keeps the rhythm.** From 45 to 65 Hz, a crossing with just the expected pulse in its window never loses it. Sorting pulses from spikes is only tested.
 - **Jitter is damped.** Once locked, a pulse moves the estimated crossing by an eighth of its error, and the half-wave's length by a 64th, to within 2 us, however many pulses have gone missing. How much of a long run of jitter reaches the light is only tested.
-- **Brighter is never later,** but for a floor, a bottom, a start or a boost (see below). Take two dimmers with one setup or none, that begin a half-wave with the same estimate, and whose alarms are equally late. If both fire, the one that's set brighter fires no later, whatever fades are under way. That two dimmers on one mains do keep the same estimate is only tested. And in estimated half-waves of one length, a higher level's firing time is no later.
+- **Brighter is never later,** but for a floor, a bottom, a start or a boost (see below). Take two dimmers with one share, and one setup or none, that begin a half-wave with the same estimate, and whose alarms are equally late. If both fire, the one that's set brighter fires no later, whatever fades are under way. That two dimmers on one mains do keep the same estimate is only tested. And in estimated half-waves of one length, a higher level's firing time is no later.
 - **It fires when its level says.** While there's an estimate, an alarm is always asked for, and each half-wave that begins locked and on gets one at its level's firing time. The switch never fires before that, and does fire when the alarm comes, unless it's been switched off or isn't 500 us clear of the crossings.
 - **Off stays off.** The switch never fires while the brightness is 0. After `set_brightness(0)`, only `set_brightness` or `fade_to` can change that.
-- **On keeps to the floor.** With no setup, the lamp is given the highest of the setting, the floor and the boost, and neither of those last two is over half brightness. With one, the slider's level stands for the setting, the floor counts only while learning is on, and the top comes before it. A firing that's already planned keeps its time, so a new level or setup counts from the next half-wave.
+- **On keeps to the floor.** With no setup, the lamp is given the highest of the setting after any cut, the floor and the boost, and neither of those last two is over half brightness. With one, the slider's level stands for the setting, the floor counts only while learning is on, and the top comes before it. A firing that's already planned keeps its time, so a new level, setup or share counts from the next half-wave.
 - **The top caps the power.** In a half-wave that begins with a setup, the switch never fires before the top level's time, whatever the setting, floor, start or boost. That's by the estimated crossings, so it doesn't cover the mistimed firings below.
 - **A setup is accepted exactly when it's in range.** One that's refused, or is already in force, changes nothing at all. A new one, or a removal, ends any start or boost, and leaves the setting, a fade and the floor alone. Nothing else changes the setup.
-- **The slider works all the way.** Setting s above 0 gives bottom + (s - 1) x (top - bottom) / 65534, rounded down, or the floor if that's higher and in use, up to the top. `level()` reports that. The bottom is the higher of low and such a floor, up to the top. It's worked out at each switch-on and when a setup or a floor is given, and at no other time.
+- **The slider works all the way.** At a share of 100, setting s above 0 gives bottom + (s - 1) x (top - bottom) / 65534, rounded down, or the floor if that's higher and in use, up to the top. `level()` reports that. The bottom is the higher of low and such a floor, up to the top. It's worked out at each switch-on and when a setup or a floor is given, and at no other time.
+- **A share is accepted exactly when it's from 10 to 100.** One that's refused, or is already in force, changes nothing at all. A new one leaves the setting, a fade, a start, the floor and the slider's bottom alone. A new dimmer has 100, and nothing else changes the share.
+- **A share cuts the level by just what it says.** `level()` is the slider's level x share / 100, rounded down, but no less than the setup's low level or 1, or than a floor that's in use, up to the top. It never takes the lamp below a start or a boost.
+- **A share never switches the light on or off, and a lower one never gives a higher level.** That compares the level just before and after `set_share`, with or without a start or a boost. What a lamp then does under the cut is only tested, and has limits (see below).
 - **A start is as long as it says.** One begins at each switch-on, and when the rhythm is found. Each firing that's planned in it is at the start level or above, and only those firings use it up. After the last, the lamp is given `level()`, or any boost.
 - **A dark lamp's boost** begins no lower than the start level, and never passes the top, or the higher of half brightness and the start level.
 - **`set_floor` replaces the floor,** with a higher or a lower one, and ends any boost. Otherwise the floor rises only for a dropout with learning on, and falls only when the lamp is missing. Recognizing a dropout or a missing lamp is only tested.
@@ -138,9 +165,13 @@ These hold for any pulses, any alarms and any readings of the timer.
 - After those, the rule holds again, unless something keeps the lock for longer. Noise that passes for crossings can, and so can a new frequency whose crossings drift through the window.
 - Those firings are mistimed too. If the crossings come 1.3 ms early, the lowest setting flashes at full power for five half-waves. A setup's top can't cap a mistimed firing, here or after a lock onto a flip or a glitch.
 
-**A floor, a start or a boost can put a dimmer setting ahead of a brighter one.** Each raises a lamp above its setting to keep it lit. The brighter setting fires later only while one of those is higher for the dimmer one than the brighter one's own level, or while the dimmer one's slider has a higher bottom. So the rule always holds for lamps that have the same floor and bottom, and no start or boost. With no setup, it always holds from half brightness up.
+**A floor, a start or a boost can put a dimmer setting ahead of a brighter one.** Each raises a lamp above its setting to keep it lit. The brighter setting fires later only while one of those is higher for the dimmer one than the brighter one's own level, or while the dimmer one's slider has a higher bottom. So the rule always holds for lamps that have the same floor and bottom, and no start or boost. With no setup, it always holds once the brighter one's level is half brightness or more.
 - A boost comes only from a half-wave in which the lamp was dark. It's gone after at most 256 readings in a row of a lit lamp, or 512 with a start level over half brightness, and 100 more if the lamp was missing. Take two lamps that need 0.3 of a half-wave to start and 0.22 to hold, each with a floor of 12046, on 50 Hz. If they're switched on at 1 and at 15000, the first lights later and is let down later. So the brighter one fires later in 50 half-waves, by up to 71 us. While a boost is let down, one dimmer's firing can also get later during a fade up.
 - A floor lasts. With such lamps and no saved floor, a dimmer at 1 learns one just over 12000. Another at 11500 never drops out, learns nothing, and goes on firing a little later.
+
+**A lamp's needs come before a share.** A floor or a boost can hold the level at up to half brightness, and a start level or a low level at whatever the setup says.
+- A lamp that can't hold the level after the cut goes out, and is boosted and learned as at a low setting. So it can blink a few times, and the floor is kept when the share goes back up. That floor can be above the level from before the cut: a lamp that needs 0.22 of a half-wave holds 11500, but a share of 90 puts it out, and it ends up at a floor of about 12000.
+- With no higher start level, a boost stops at half brightness, whatever the setting was before the cut. So a lamp that needs more to start can stay dark under a cut, be reported missing and lose its floor. It lights when the share goes back up. Give such a lamp a setup with a start level.
 
 **A spike right beside the crossing can be taken for it.** Of three pulses within 200 us of each other, the closer two count as the spike. So a neighboring dimmer that switches just there can shift the firing by twice its spike's width, or a little more. Spikes of up to 100 us cost no half-waves. A wider one that keeps coming within about 450 us of the crossing's pulse can blink the light or keep it off.
 
@@ -158,4 +189,4 @@ These hold for any pulses, any alarms and any readings of the timer.
 **Missing pulses can make a fast supply look like mains.** If two in three go missing for a whole cycle, a supply of 150 Hz is locked onto as 50 Hz.
 
 ## What's only tested
-That it does lock and stay locked, how near the right instant it fires, how short the interrupts are, that the floor it finds is the right one for the lamp, and that a start lights it. The tests run it against the simulator, with jitter, spikes, glitches, missing pulses, a neighboring dimmer, drift, jumps in phase, power cuts, late alarms, fades, slow currents and lamps that drop out. They also compare the loop, the table and the fades with plain versions in floating point, and the setup's rules with a plain model. It hasn't been tried on real hardware. NOTES.md has the finer rules.
+That it does lock and stay locked, how near the right instant it fires, how short the interrupts are, that the floor it finds is the right one for the lamp, and that a start lights it. The tests run it against the simulator, with jitter, spikes, glitches, missing pulses, a neighboring dimmer, drift, jumps in phase, power cuts, late alarms, fades, slow currents and lamps that drop out. They also compare the loop, the table and the fades with plain versions in floating point, and the rules for a setup and a share with a plain model. It hasn't been tried on real hardware. NOTES.md has the finer rules.

@@ -230,6 +230,7 @@ fn is_lit_at(edit bench: Bench, setting: Brightness) -> Bool {
 test "an installer who follows README.md gets a lamp that starts at once and never blinks" {
   lamp = Lamp { to_start: each(0.3, 0.45), to_hold: each(0.15, 0.28) }
   var bench = locked_bench(Setup { is_learning: false }, World { lamp, spikes: 1.0 })
+  bench.dimmer.set_share(100)
   bench.dimmer.set_floor(0)
 
   var setting = 60_000
