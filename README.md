@@ -125,36 +125,53 @@ fn main() {
 - A share that's out of range fails with `InvalidShare`, and changes nothing.
 - A new dimmer has 100, and only `set_share` changes that. A share lasts through switching off, a power cut that the board outlives, and a change of setup.
 - The cut stops at a setup's low level, or at 1 with no setup. The lamp's floor still holds the level up.
-- Starts and boosts aren't cut, so a lamp still lights and an empty socket is still noticed. Giving a share isn't a switch-on, and doesn't end a start.
+- Starts and boosts aren't cut, so a lamp that they can start still lights, and an empty socket is still noticed. Giving a share isn't a switch-on, and doesn't end a start.
 
 So a share isn't a limit on power (see below). If the dimmer stays too hot, switch it off.
 
 ## What's proved
-These hold for any pulses, any alarms and any readings of the timer.
-- **At most one firing in a half-wave.** Between any two firings lies an estimated crossing, at least 500 us from both. So it holds of true half-waves while the estimate is within 500 us of the true crossings, which is only tested, and isn't so after a jump in phase (see below).
-- **No firing without the rhythm.** The switch fires only while the rhythm is locked, and never 60 ms or more after the last pulse. That noise and glitches alone can't make or keep a lock is only tested, and has limits (see below).
-- **Stray pulses do nothing.** Once there's an estimate, a pulse more than 400 us from its expected time changes nothing at all.
-- **A clear crossing keeps the rhythm.** From 45 to 65 Hz, a crossing with just the expected pulse in its window never loses it. Sorting pulses from spikes is only tested.
-- **Jitter is damped.** Once locked, a pulse moves the estimated crossing by an eighth of its error, and the half-wave's length by a 64th, to within 2 us, however many pulses have gone missing. How much of a long run of jitter reaches the light is only tested.
-- **Brighter is never later,** but for a floor, a bottom, a start or a boost (see below). Take two dimmers with one share, and one setup or none, that begin a half-wave with the same estimate, and whose alarms are equally late. If both fire, the one that's set brighter fires no later, whatever fades are under way. That two dimmers on one mains do keep the same estimate is only tested. And in estimated half-waves of one length, a higher level's firing time is no later.
-- **It fires when its level says.** While there's an estimate, an alarm is always asked for, and each half-wave that begins locked and on gets one at its level's firing time. The switch never fires before that, and does fire when the alarm comes, unless it's been switched off or isn't 500 us clear of the crossings.
+These hold for any pulses, any alarms and any readings of the timer. They share four limits.
+- **The estimate.** Crossings and half-waves are the dimmer's estimate of them. That it's near the true ones is only tested, and isn't so after a jump in phase or a lock onto a glitch. Telling a crossing's pulse from spikes, and measuring how early or late it came, are only tested too.
+- **The lamp.** The rules are about the switch and the level, and not about whether the lamp is lit. Noticing that a lamp is dark, has dropped out, is missing or is back is only tested.
+- **The table.** A higher level never has a later firing time, in half-waves of one length. That each time gives the right brightness is only tested.
+- **A firing that's already planned.** It keeps its time, unless the light is switched off. A half-wave is planned 400 us after its first crossing's pulse is due, and a new level, setup or share counts from the next one to be planned. With a pulse that comes over 400 us before its crossing, that can be a half-wave later than you'd expect.
+
+"Where the rules stop", below, has the cases that a user could notice.
+
+### Timing
+- **At most one firing in a half-wave.** Between any two firings lies a crossing, at least 500 us from both. So it holds of true half-waves while the estimate is within 500 us of them.
+- **No firing without the rhythm.** The switch fires only while the rhythm is locked, and never 60 ms or more after the last pulse. That noise and glitches alone can't make or keep a lock is only tested, and has limits.
+- **A pulse outside the window does nothing.** Once there's an estimate, a pulse more than 400 us from its expected time changes nothing at all.
+- **A clear crossing keeps the rhythm.** From 45 to 65 Hz, the rhythm is never lost at a crossing that's judged clear, which means that it had just the expected pulse.
+- **Jitter is damped.** Once locked, a pulse moves the crossing by an eighth of its measured error, and the half-wave's length by a 64th, to within 2 us, however many pulses have gone missing. How much of a long run of jitter reaches the light is only tested.
+- **It fires when its level says.** While there's an estimate, an alarm is always asked for. Each half-wave that begins locked and on gets one at its level's firing time. The switch never fires before that. It does fire when the alarm comes, unless it's been switched off or isn't 500 us clear of the crossings.
+- **Brighter is never later,** unless a floor, a start, a boost or the slider's bottom holds the dimmer setting up. Take two dimmers with the same share, setup and estimate, whose alarms are equally late. If both fire, the one that's set brighter fires no later, even during fades. That two dimmers on one mains keep the same estimate is only tested.
+
+### Settings and fades
 - **Off stays off.** The switch never fires while the brightness is 0. After `set_brightness(0)`, only `set_brightness` or `fade_to` can change that.
-- **On keeps to the floor.** With no setup, the lamp is given the highest of the setting after any cut, the floor and the boost, and neither of those last two is over half brightness. With one, the slider's level stands for the setting, the floor counts only while learning is on, and the top comes before it. A firing that's already planned keeps its time, so a new level, setup or share counts from the next half-wave.
-- **The top caps the power.** In a half-wave that begins with a setup, the switch never fires before the top level's time, whatever the setting, floor, start or boost. That's by the estimated crossings, so it doesn't cover the mistimed firings below.
-- **A setup is accepted exactly when it's in range.** One that's refused, or is already in force, changes nothing at all. A new one, or a removal, ends any start or boost, and leaves the setting, a fade and the floor alone. Nothing else changes the setup.
-- **The slider works all the way.** At a share of 100, setting s above 0 gives bottom + (s - 1) x (top - bottom) / 65534, rounded down, or the floor if that's higher and in use, up to the top. `level()` reports that. The bottom is the higher of low and such a floor, up to the top. It's worked out at each switch-on and when a setup or a floor is given, and at no other time.
-- **A share is accepted exactly when it's from 10 to 100.** One that's refused, or is already in force, changes nothing at all. A new one leaves the setting, a fade, a start, the floor and the slider's bottom alone. A new dimmer has 100, and nothing else changes the share.
-- **A share cuts the level by just what it says.** `level()` is the slider's level x share / 100, rounded down, but no less than the setup's low level or 1, or than a floor that's in use, up to the top. It never takes the lamp below a start or a boost.
-- **A share never switches the light on or off, and a lower one never gives a higher level.** That compares the level just before and after `set_share`, with or without a start or a boost. What a lamp then does under the cut is only tested, and has limits (see below).
-- **A start is as long as it says.** One begins at each switch-on, and when the rhythm is found. Each firing that's planned in it is at the start level or above, and only those firings use it up. After the last, the lamp is given `level()`, or any boost.
-- **A dark lamp's boost** begins no lower than the start level, and never passes the top, or the higher of half brightness and the start level.
-- **`set_floor` replaces the floor,** with a higher or a lower one, and ends any boost. Otherwise the floor rises only for a dropout with learning on, and falls only when the lamp is missing. Recognizing a dropout or a missing lamp is only tested.
-- **A lamp that's being screwed in teaches nothing.** While the lamp counts as missing, the floor stays 0 and no dropout is remembered. When it stops counting as missing is only tested.
-- **Nothing is learned without the rhythm.** A `poll` then leaves the floor alone, ends any boost and forgets a single dropout.
-- **A boost is let down slowly.** No reading lowers it by more than 128.
-- **The current is read 200 to 400 us after a firing,** and only if that firing was at most 200 us late. A reading is learned from at most once, and only if the crossings at both ends of its half-wave were clear.
-- A fade stays between its ends, never turns back, and has arrived when its time is up. A new one starts from where the last has got to, whether or not `poll` has been called.
+- **On keeps to the floor.** The lamp is given the highest of the slider's level after any cut, the floor, any boost and any start, up to a setup's top. With learning off, the floor is left out. With no setup, the slider's level is the setting, and neither a floor nor a boost is over half brightness.
+- **A fade stays between its ends,** never turns back, and has arrived at the first `poll` after its time is up. A new one starts from where the last has got to, whether or not `poll` has been called. Its even pace is only tested.
 - **Repeating a fade never changes the light.** A request with the same target and duration as the fade that's under way changes nothing at all. Any other starts afresh.
+
+### A setup
+- **A setup is accepted exactly when it's in range.** One that's refused, or is already in force, changes nothing at all. A new one, or a removal, ends any start or boost, and leaves the setting, a fade and the floor alone. Nothing else changes the setup.
+- **The top caps the power.** In a half-wave that's planned with a setup, the switch never fires before the top level's time, whatever the setting, floor, start or boost.
+- **The slider works all the way.** Setting s above 0 asks for the level bottom + (s - 1) x (top - bottom) / 65534, rounded down. The bottom is `low`, or the floor if that's higher and learning is on, but never over the top. It's worked out only at a switch-on, and when a new setup or a floor is given.
+- **A start is as long as it says.** One begins at each switch-on, and when the rhythm is found. Each firing that's planned in it is at the start level or above, and only those firings use it up. After the last, the lamp is given `level()`, or any boost.
+
+### A share
+- **A share is accepted exactly when it's from 10 to 100.** One that's refused, or is already in force, changes nothing at all. A new one leaves the setting, a fade, a start, the floor and the slider's bottom alone. A new dimmer has 100, and nothing else changes the share.
+- **A share cuts the level by just what it says.** `level()` is the slider's level x share / 100, rounded down. The cut stops at the setup's low level, or at 1 with no setup, and a floor still holds the level up. Starts and boosts aren't cut.
+- **A share never takes the level to 0 or from 0, and a lower one never raises it.** That compares the level just before and just after `set_share`. The cut can still put a lamp out, which may then stay dark or be boosted above its old level.
+
+### Learning the lamp
+- **`set_floor` replaces the floor,** with a higher or a lower one, and ends any boost. Otherwise the floor rises only for a dropout with learning on, and falls only when the lamp counts as missing.
+- **While the lamp counts as missing, it teaches nothing.** The floor stays 0, and no dropout is remembered. That covers a lamp that's screwed into a socket that has been empty for about a second and a half with the light on. It doesn't cover one that's only being tightened, and `set_floor` makes the dimmer forget that the lamp was missing.
+- **Nothing is learned without the rhythm.** A `poll` then leaves the floor alone, ends any boost and forgets a single dropout.
+- **A boost has limits.** It never passes the top, or the higher of half brightness and the start level. The rule for learning begins it no lower than the start level, and lets it down by at most 128 for each reading of the current. That `poll` then gives the lamp that boost is only tested.
+- **The current is only read 200 to 400 us after a firing,** and only if that firing was at most 200 us late. A reading is learned from at most once, and only if the crossings at both ends of its half-wave were clear.
+
+### The work in a call
 - Neither interrupt, nor any call that changes a Dimmer, hangs, allocates or panics, given a Board that doesn't.
 - A pulse makes at most two calls of the Board, and an alarm at most three. The limit of 250 instructions is only tested, and only on x86-64.
 
@@ -171,7 +188,8 @@ These hold for any pulses, any alarms and any readings of the timer.
 
 **A lamp's needs come before a share.** A floor or a boost can hold the level at up to half brightness, and a start level or a low level at whatever the setup says.
 - A lamp that can't hold the level after the cut goes out, and is boosted and learned as at a low setting. So it can blink a few times, and the floor is kept when the share goes back up. That floor can be above the level from before the cut: a lamp that needs 0.22 of a half-wave holds 11500, but a share of 90 puts it out, and it ends up at a floor of about 12000.
-- With no higher start level, a boost stops at half brightness, whatever the setting was before the cut. So a lamp that needs more to start can stay dark under a cut, be reported missing and lose its floor. It lights when the share goes back up. Give such a lamp a setup with a start level.
+- No floor can stop the blinking if learning is off, or if the lamp needs over half brightness to hold. Such a lamp can blink for as long as the cut lasts, and its boosts can take more power than it took before the cut. Keep the setup's low level above what the lamp holds.
+- With no higher start level, a boost stops at half brightness, whatever the setting was before the cut. So a lamp that needs more to start can stay dark under a cut, be reported missing and lose its floor. When the share goes back up, it lights only if the setting is high enough to start it, even if it was lit before the cut. Give such a lamp a setup with a start level.
 
 **A spike right beside the crossing can be taken for it.** Of three pulses within 200 us of each other, the closer two count as the spike. So a neighboring dimmer that switches just there can shift the firing by twice its spike's width, or a little more. Spikes of up to 100 us cost no half-waves. A wider one that keeps coming within about 450 us of the crossing's pulse can blink the light or keep it off.
 
