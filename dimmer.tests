@@ -329,3 +329,24 @@ test "a share counts from the next half-wave, with no poll" {
   for n in 102..=103 { dimmer.cross(n) }
   expect Board.firings == [1_002_000, 1_016_081, 1_022_000]
 }
+
+// Returns the firings as a filament is screwed into a socket that's been empty.
+fn firings_for_new_lamp(keeps_clearing_floor: Bool) -> List<Int> {
+  Board.time = 0
+  Board.alarm = none
+  Board.firings.clear()
+  var dimmer = locked_dimmer(5000)
+  for ms in 0..13_640 by 2 {
+    n = ms / 10
+    Board.is_lit = n >= 364 or (n >= 340 and (n - 340) % 6 < 3)
+    dimmer.poll_until(ms + 2)
+    if keeps_clearing_floor and dimmer.is_lamp_missing() { dimmer.set_floor(0) }
+  }
+
+  expect dimmer.floor() == 0
+  Board.firings
+}
+
+test "clearing the floor after every poll, while the lamp is missing, moves no firing" {
+  expect firings_for_new_lamp(true) == firings_for_new_lamp(false)
+}

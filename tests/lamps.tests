@@ -1,6 +1,7 @@
 // Runs the whole dimmer with simulated lamps, and judges it by whether they stay lit.
 import dimmer { Brightness, Floor, full_brightness }
 import ../simulator { Bench, HalfWave, Lamp, World }
+import ./levels { even, expect_at, locked_bench }
 
 const led = Lamp { to_start: 0.3, to_hold: 0.22 }
 
@@ -252,4 +253,40 @@ test "a lamp that makes and breaks contact as it's screwed in gets no floor" {
   _ = bench.run(600)
   expect not bench.dimmer.is_lamp_missing()
   expect bench.dimmer.floor() == 0
+}
+
+// Screws a filament into a socket that's been empty, and runs 1,000 half-waves once it stays in.
+fn screw_in(edit bench: Bench) -> List<HalfWave> {
+  var waves = bench.run(40)
+  for _ in 0..4 {
+    bench.world.lamp = Lamp {}
+    waves += bench.run(3)
+    bench.world.lamp = none
+    waves += bench.run(3)
+  }
+
+  // The dimmer only hears of a half-wave in the next.
+  bench.world.lamp = Lamp {}
+  for _ in 0..=100 {
+    expect bench.dimmer.is_lamp_missing()
+    waves += bench.run(1)
+  }
+
+  expect not bench.dimmer.is_lamp_missing()
+  waves + bench.run(899)
+}
+
+test "a floor that's given while the lamp is missing is kept as the next is screwed in" {
+  (floor, level) = each((0, 5000), (8000, 8000))
+  var bench = locked_bench(none, World { ..even, lamp: none })
+  bench.dimmer.set_brightness(5000)
+  _ = bench.run(300)
+
+  var twin = copy bench
+  bench.dimmer.set_floor(floor)
+  expect bench.dimmer.is_lamp_missing() and bench.dimmer.floor() == floor
+  waves = screw_in(edit bench)
+  expect bench.dimmer.floor() == floor
+  expect_at(bench.run(10), level)
+  if floor == 0 { expect waves == screw_in(edit twin) }
 }

@@ -3,6 +3,7 @@ import dimmer { Brightness, Setup }
 import ../simulator { Bench, HalfWave, Lamp, World }
 
 pub const clean = World { jitter: 0 }
+pub const even = World { ..clean, rising_delay: 200, falling_delay: 200 }
 pub const trimmed = Setup { low: 10_000, top: 50_000 }
 
 // A lamp that needs over half brightness to start, and a setup that fits it.
