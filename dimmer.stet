@@ -154,6 +154,12 @@ pub type Dimmer {
     (old @brightness() == 0 and @brightness() > 0) or @start == old @start
   }
 
+  // Only the current shows whether there's a lamp. No other call finds or loses one, or disturbs the
+  // count toward its being back.
+  claim every pub method except [poll] {
+    @is_lamp_missing() == old @is_lamp_missing() and @lit_run() == (old self).lit_run()
+  }
+
   // A floor or a boost only comes by hand, or from what the lamp does.
   claim every pub method except [set_floor, poll] {
     @floor() == old @floor() and @boost() <= (old self).boost()
@@ -344,6 +350,17 @@ pub fn Dimmer.poll(edit self) uses Board {
 
   // A lamp that's being screwed in teaches nothing about its floor.
   claim if old @is_lamp_missing() or @is_lamp_missing() { @floor() == 0 }
+
+  // It's only back once it has been lit for 100 half-waves in a row.
+  claim if old @is_lamp_missing() and not @is_lamp_missing() {
+    (old self).lit_run() == 99 and old @feedback.ready?.outcome == :lit
+  }
+
+  claim if old @feedback.ready is some(seen) and seen.outcome != :lit {
+    @lit_run() == 0
+  } else {
+    @lit_run() <= (old self).lit_run() + Int(old @feedback.ready is not none)
+  }
 
   // A reading counts once, so one dropout can't pass for two.
   claim @feedback.ready is none and Lamp.learn.calls.size <= 1
@@ -579,6 +596,7 @@ spec fn Dimmer.has_fresh_bottom(self) -> Bool {
 
 spec fn Dimmer.trims(self) -> Trims { @output.slider.trims() }
 spec fn Dimmer.bottom(self) -> Brightness { @output.slider.bottom }
+spec fn Dimmer.lit_run(self) -> Int { @output.lamp.lit_run() }
 spec fn Dimmer.is_starting(self) -> Bool { @start.firings_left > 0 }
 
 // When a firing at this level belongs in the present half-wave.

@@ -55,6 +55,9 @@ pub spec fn Lamp.has_clean_record(self) -> Bool {
   @boost == 0 and @last_dropout is none and @doubts == 0
 }
 
+// How many readings in a row have shown a missing lamp lit.
+pub spec fn Lamp.lit_run(self) -> Int { if @is_missing { @doubts } else { 0 } }
+
 // The level to fire at when the slider asks for this one.
 pub fn Lamp.level_for(self, asked: Brightness, trims: Trims = untrimmed) -> Brightness {
   if asked == 0 { 0 } else { max(@steady_level_for(asked, trims), @boost) }

@@ -69,8 +69,10 @@ fn Model.set_share(edit self, share: Int) {
 }
 
 fn Model.set_floor(edit self, floor: Int) {
-  self = Model { ..self, floor, boost: 0, is_missing: false, doubts: 0, dropout: none }
+  if not @is_missing { self = Model { ..self, boost: 0, doubts: 0, dropout: none } }
+  @floor = floor
   @work_out_bottom()
+  @end_needless_boost()
 }
 
 fn Model.find_rhythm(edit self) {
@@ -105,7 +107,8 @@ fn Model.learn(edit self, seen: Seen) {
   is_doubt = if @is_missing { seen.is_lit } else { not seen.is_lit and seen.level >= limit }
   @doubts = if is_doubt { @doubts + 1 } else { 0 }
   if @doubts == 100 {
-    self = Model { ..self, is_missing: not @is_missing, floor: 0, doubts: 0, dropout: none }
+    if not @is_missing { @floor = 0 }
+    self = Model { ..self, is_missing: not @is_missing, doubts: 0, dropout: none }
   }
 
   @end_needless_boost()
@@ -250,5 +253,20 @@ test "after a bright lamp is cut by any share, it fires as the model does" (
     (:set(50_000), 5),
     (:set_share(share), wait),
   ]
+  expect_as_modeled(opening + steps)
+}
+
+test "whatever is done while a lamp is missing or being screwed in, it fires as the model does" (
+  floor: Floor,
+  lit_for: Wait,
+  steps: Steps,
+) {
+  opening: List<(Action, Wait)> = [
+    (:set(5000), 1),
+    (:take_lamp_out, 200),
+    (:fit_lamp(30, 22), lit_for),
+    (:set_floor(floor), 1),
+  ]
+
   expect_as_modeled(opening + steps)
 }
