@@ -12,7 +12,7 @@
 5. A light that's off stays off, and one that's on is never driven below the lowest level learned for its lamp, whatever the share, unless a setup's top is lower or its learning is off. A new floor counts from the next half-wave, as a new setting does.
 6. An interrupt takes a few operations (at most 250 instructions on x86-64), however slow the fade and whatever the setup or the share, and never crashes or allocates.
 7. Repeating the request for a fade that's under way, with the same target and duration, never changes the light.
-8. A lamp that's being screwed in teaches nothing about its floor. It counts as missing until it has been lit for 100 half-waves in a row.
+8. A lamp that's being screwed in teaches nothing about its floor, whatever floor is given meanwhile. It counts as missing until it has been lit for 100 half-waves in a row.
 9. Once locked, the dimmer keeps the detector's jitter out of the light, however many pulses have gone missing. A pulse moves the estimated crossing by an eighth of its error.
 10. Noise and glitches alone never make a rhythm, and nor does a supply that's too fast or too slow. The first two of the other rules give the limits of that, which the owner has accepted.
 11. The dimmer never takes a lamp past half brightness unasked. A setup's start level counts as asking. Without one, at a lower setting or share, a lamp that needs more than half to start stays dark, is reported missing and loses its saved floor.
@@ -42,6 +42,7 @@
 - The floor rises when the lamp goes out twice at about one level, unless it has held that level or a lower one for 1,000 half-waves between. So a new lamp usually blinks twice, or three times after a quick fade. A loose contact that does the same is taken for a lamp that can't hold, until `set_floor(0)`. A setting at the very edge of what a lamp holds can blink some 20 times before two dropouts are that close.
 - The floor is at most half brightness. With no setup, all settings that ask for no more than the floor after the cut look the same, and it changes none of the others.
 - The floor never falls by itself, unless the lamp is missing for 100 half-waves with the light on. Then it's forgotten. After changing a lamp with the light off, call `set_floor(0)`.
+- A floor that's given while the lamp is missing leaves it missing, with its boost and its count of lit half-waves. That floor is kept as given, and can't rise until the lamp is back. The slider's bottom follows it, and if that takes the level as high as the boost, the boost ends.
 - The current is sampled once in a half-wave, 200 us after the firing.
 - Nothing is learned from a half-wave with a silent or crowded crossing at either end, or whose firing or current sample was over 200 us late.
 - Losing the rhythm ends any boost, and a single dropout from before it is forgotten. So a power cut teaches nothing, unless it's too short to lose the rhythm.

@@ -132,7 +132,7 @@ So a share isn't a limit on power (see below). If the dimmer stays too hot, swit
 ## What's proved
 These hold for any pulses, any alarms and any readings of the timer. They share four limits.
 - **The estimate.** Crossings and half-waves are the dimmer's estimate of them. That it's near the true ones is only tested, and isn't so after a jump in phase or a lock onto a glitch. Telling a crossing's pulse from spikes, and measuring how early or late it came, are only tested too.
-- **The lamp.** The rules are about the switch and the level, and not about whether the lamp is lit. Noticing that a lamp is dark, has dropped out, is missing or is back is only tested.
+- **The lamp.** The rules are about the switch and the level, and not about whether the lamp is lit. Noticing that a lamp is dark, has dropped out or is missing, and that it does count as back in the end, is only tested.
 - **The table.** A higher level never has a later firing time, in half-waves of one length. That each time gives the right brightness is only tested.
 - **A firing that's already planned.** It keeps its time, unless the light is switched off. A half-wave is planned 400 us after its first crossing's pulse is due, and a new level, setup or share counts from the next one to be planned. With a pulse that comes over 400 us before its crossing, that can be a half-wave later than you'd expect.
 
@@ -165,8 +165,8 @@ These hold for any pulses, any alarms and any readings of the timer. They share 
 - **A share never takes the level to 0 or from 0, and a lower one never raises it.** That compares the level just before and just after `set_share`. The cut can still put a lamp out, which may then stay dark or be boosted above its old level.
 
 ### Learning the lamp
-- **`set_floor` replaces the floor,** with a higher or a lower one, and ends any boost. Otherwise the floor rises only for a dropout with learning on, and falls only when the lamp counts as missing.
-- **While the lamp counts as missing, it teaches nothing.** The floor stays 0, and no dropout is remembered. That covers a lamp that's screwed into a socket that has been empty for about a second and a half with the light on. It doesn't cover one that's only being tightened, and `set_floor` makes the dimmer forget that the lamp was missing.
+- **`set_floor` replaces the floor,** with a higher or a lower one. It ends any boost, but a missing lamp keeps its boost unless the slider's level is now as high. Otherwise the floor rises only for a dropout with learning on, and falls only as the lamp goes missing.
+- **While the lamp counts as missing, it teaches nothing.** The floor stays at 0, or at what `set_floor` has given since, and no dropout is remembered. It's only back after 100 lit readings in a row, and no call but `poll` changes that count. That covers a lamp that's screwed into a socket that has been empty for about a second and a half with the light on. It doesn't cover one that's only being tightened.
 - **Nothing is learned without the rhythm.** A `poll` then leaves the floor alone, ends any boost and forgets a single dropout.
 - **A boost has limits.** It never passes the top, or the higher of half brightness and the start level. The rule for learning begins it no lower than the start level, and lets it down by at most 128 for each reading of the current. That `poll` then gives the lamp that boost is only tested.
 - **The current is only read 200 to 400 us after a firing,** and only if that firing was at most 200 us late. A reading is learned from at most once, and only if the crossings at both ends of its half-wave were clear.

@@ -154,8 +154,8 @@ pub type Dimmer {
     (old @brightness() == 0 and @brightness() > 0) or @start == old @start
   }
 
-  // Only the current shows whether there's a lamp. No other call finds or loses one, or disturbs the
-  // count toward its being back.
+  // Only the current shows whether there's a lamp. No other call finds or loses one, or disturbs
+  // the count toward its being back.
   claim every pub method except [poll] {
     @is_lamp_missing() == old @is_lamp_missing() and @lit_run() == (old self).lit_run()
   }
@@ -288,20 +288,26 @@ pub fn Dimmer.set_share(edit self, percent: Int) fails InvalidShare {
 // setup's top is lower or its learning is off.
 pub fn Dimmer.floor(self) -> Floor { @output.lamp.floor }
 
-// Restores a floor that was saved, in place of all that was learned. For a new lamp, pass 0.
+// Restores a floor that was saved, in place of all that was learned. For a new lamp, pass 0. A lamp
+// that's missing stays so, and keeps its boost.
 pub fn Dimmer.set_floor(edit self, floor: Floor) {
-  claim @floor() == floor and identical(@output.lamp, Lamp.new(floor))
-  claim @brightness() == old @brightness()
+  claim @floor() == floor and @brightness() == old @brightness()
+  claim if old @is_lamp_missing() {
+    @boost() == if @asked_level() < (old self).boost() { (old self).boost() } else { 0 }
+  } else {
+    identical(@output.lamp, Lamp.new(floor))
+  }
 
   // Nothing of the old floor is left to keep the light too bright.
   claim @has_fresh_bottom()
   claim if @setup() is none {
     asked = max(@brightness() * @share() / 100, 1)
-    @driven_level() == if @brightness() == 0 { 0 } else { max(asked, floor) }
+    @driven_level() == if @brightness() == 0 { 0 } else { max(max(asked, floor), @boost()) }
   }
 
-  new_slider = Slider.new(@output.slider.setup, floor)
-  @output = Output.new(Lamp.new(floor), new_slider, @share(), @brightness())
+  var lamp = @output.lamp
+  lamp.set_floor(floor)
+  @output = Output.new(lamp, Slider.new(@output.slider.setup, floor), @share(), @brightness())
 }
 
 // Whether the lamp has drawn no current for about a second, even at the boost's limit.
@@ -348,8 +354,10 @@ pub fn Dimmer.poll(edit self) uses Board {
   claim before Lamp.learn(_, _, trims) { trims == (old self).trims() }
   claim @trims().is_learning or @floor() <= old @floor()
 
-  // A lamp that's being screwed in teaches nothing about its floor.
-  claim if old @is_lamp_missing() or @is_lamp_missing() { @floor() == 0 }
+  // A lamp that's being screwed in teaches nothing about its floor. The last lamp's is forgotten,
+  // and one that's been given since is kept.
+  claim if old @is_lamp_missing() { @floor() == old @floor() }
+  claim if @is_lamp_missing() and not old @is_lamp_missing() { @floor() == 0 }
 
   // It's only back once it has been lit for 100 half-waves in a row.
   claim if old @is_lamp_missing() and not @is_lamp_missing() {

@@ -43,7 +43,7 @@ pub type Lamp {
   doubts: Int = 0,
 } where 0 <= doubts < patience
   // Until a new lamp has been lit for a while, nothing that it does counts toward a floor.
-  claim if @is_missing { @floor == 0 and @last_dropout is none }
+  claim if @is_missing { @last_dropout is none }
 
 pub fn Lamp.new(floor: Floor) -> Lamp { Lamp { floor } }
 
@@ -56,7 +56,9 @@ pub spec fn Lamp.has_clean_record(self) -> Bool {
 }
 
 // How many readings in a row have shown a missing lamp lit.
-pub spec fn Lamp.lit_run(self) -> Int { if @is_missing { @doubts } else { 0 } }
+pub spec fn Lamp.lit_run(self) -> Int {
+  if @is_missing { @doubts } else { 0 }
+}
 
 // The level to fire at when the slider asks for this one.
 pub fn Lamp.level_for(self, asked: Brightness, trims: Trims = untrimmed) -> Brightness {
@@ -74,6 +76,12 @@ pub fn Lamp.follow(edit self, asked: Brightness) {
 }
 
 pub fn Lamp.end_boost(edit self) { @boost = 0 }
+
+// Takes this floor in place of all that was learned. A missing lamp stays missing, since the next
+// may not be screwed in yet.
+pub fn Lamp.set_floor(edit self, floor: Floor) {
+  if @is_missing { @floor = floor } else { self = Lamp.new(floor) }
+}
 
 // Forgets its dark half-waves, but not what they've already taught.
 pub fn Lamp.clear_record(edit self) { self = Lamp { floor: @floor, is_missing: @is_missing } }
