@@ -4,7 +4,7 @@ import dimmer { Brightness, Floor, Setup, Share }
 import ../driver/curve { phase_of }
 import ../simulator { Bench, HalfWave, Lamp, World }
 
-data Seen { level: Int, is_lit: Bool, was_lit: Bool }
+data Seen { level: Int, is_lit: Bool, was_lit: Bool, is_in_start: Bool }
 
 type Model {
   setup: Setup? = none,
@@ -14,6 +14,7 @@ type Model {
   floor: Int = 0,
   boost: Int = 0,
   start_left: Int = 0,
+  is_lit_in_start: Bool = false,
   is_missing: Bool = false,
   doubts: Int = 0,
   dropout: Int? = none,
@@ -82,11 +83,15 @@ fn Model.find_rhythm(edit self) {
 
 // Returns the level that's fired at, or 0.
 fn Model.half_wave(edit self, is_lit: Bool) -> Int {
-  start = if @start_left > 0 { @rules().start_level } else { 0 }
+  is_in_start = @start_left > 0
+  start = if is_in_start { @rules().start_level } else { 0 }
   level = if @setting == 0 { 0 } else { max(@level(), max(@boost, start)) }
   @start_left = max(@start_left - 1, 0)
   if @last is some(seen) { @learn(seen) }
-  @last = if level == 0 { none } else { Seen { level, is_lit, was_lit: @last?.is_lit == true } }
+  if @is_lit_in_start and @start_left <= 1 { @boost = 0 }
+
+  was_lit = @last?.is_lit == true
+  @last = if level == 0 { none } else { Seen { level, is_lit, was_lit, is_in_start } }
   level
 }
 
@@ -104,7 +109,9 @@ fn Model.learn(edit self, seen: Seen) {
     }
   }
 
-  is_doubt = if @is_missing { seen.is_lit } else { not seen.is_lit and seen.level >= limit }
+  @is_lit_in_start = seen.is_lit and seen.is_in_start
+  seems_gone = not seen.is_lit and not seen.is_in_start and seen.level >= limit
+  is_doubt = if @is_missing { seen.is_lit } else { seems_gone }
   @doubts = if is_doubt { @doubts + 1 } else { 0 }
   if @doubts == 100 {
     if not @is_missing { @floor = 0 }
@@ -266,6 +273,22 @@ test "whatever is done while a lamp is missing or being screwed in, it fires as 
     (:take_lamp_out, 200),
     (:fit_lamp(30, 22), lit_for),
     (:set_floor(floor), 1),
+  ]
+
+  expect_as_modeled(opening + steps)
+}
+
+test "whatever is done during a start that finds the lamp dark, it fires as the model does" (
+  start_level: Level,
+  start_length: Length,
+  dark_for: Wait,
+  steps: Steps,
+) {
+  opening: List<(Action, Wait)> = [
+    (:take_lamp_out, 1),
+    (:give(8000, 60_000, start_level, start_length, true), 1),
+    (:set(1), dark_for),
+    (:fit_lamp(30, 22), 1),
   ]
 
   expect_as_modeled(opening + steps)
