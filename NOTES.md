@@ -38,7 +38,8 @@
 - It follows a drift of 1 Hz a second. A much faster one loses the rhythm, which is then found again.
 - After the rhythm comes back, the light returns to its setting by itself. A fade runs on in the meantime.
 - A firing whose alarm is late still happens, unless it's within 500 us of the next crossing.
-- A lamp that's dark is boosted until it lights, and is then let down by 128 in each half-wave. So for a few seconds it can be brighter than its setting. The boost begins no lower than the start level. Its limit is the higher of half brightness and the start level, but never over the top. The lamp is missing after 100 dark half-waves at that limit or above.
+- A lamp that's dark is boosted until it lights, and is then let down by 128 in each half-wave. So for a few seconds it can be brighter than its setting. The boost begins no lower than the start level. Its limit is the higher of half brightness and the start level, but never over the top. The lamp is missing after 100 dark half-waves in a row at that limit or above. Those in a start don't count, and the count begins again after it.
+- If the lamp is lit in a start's last three half-waves, any boost ends with the start, even if the lamp counts as missing. The start's last firing may already be without it. A lamp that's dark in all three is boosted and let down as usual, and one that's lit in some may get either.
 - The floor rises when the lamp goes out twice at about one level, unless it has held that level or a lower one for 1,000 half-waves between. So a new lamp usually blinks twice, or three times after a quick fade. A loose contact that does the same is taken for a lamp that can't hold, until `set_floor(0)`. A setting at the very edge of what a lamp holds can blink some 20 times before two dropouts are that close.
 - The floor is at most half brightness. With no setup, all settings that ask for no more than the floor after the cut look the same, and it changes none of the others.
 - The floor never falls by itself, unless the lamp is missing for 100 half-waves with the light on. Then it's forgotten. After changing a lamp with the light off, call `set_floor(0)`.

@@ -64,7 +64,7 @@ Calls on one Dimmer mustn't overlap, so give both interrupts one priority, and m
 | `poll()` | Moves a fade on, and learns from the lamp. Call it at least once in a half-wave. |
 | `rhythm()` | Is `searching`, `settling` or `locked`. Locking takes 31 clean crossings. |
 | `floor()`, `set_floor(f)` | Save and restore the lowest level that the lamp holds. For a new lamp, set 0. |
-| `is_lamp_missing()` | Says that no current flows, even at the boost's limit. That's half brightness, unless a setup has a higher start level or a lower top. |
+| `is_lamp_missing()` | Says that no current flows, even at the boost's limit. That's half brightness, unless a setup has a higher start level or a lower top. A start's half-waves don't count. |
 | `set_setup(s)`, `setup()`, `remove_setup()` | Give, read back and remove an installer's setup (see below). |
 | `set_share(p)`, `share()` | Cut the level to `p` percent, from 10 to 100, and read that back (see below). |
 | `brightness()`, `level()` | The setting, and the level that it now gives after any cut, leaving out any start or boost. |
@@ -85,7 +85,7 @@ A *setting* is where the slider is, and a *level* is what the lamp is given. Bot
 1. **Open the whole range.** Fit the lamp, and call `set_share(100)`, `set_floor(0)` and `set_setup(Setup { is_learning: false })`. Each setting is now its own level, and nothing is learned as you try the lamp. Always set up a lamp at a share of 100, since a lower one cuts the levels that you're trying. If the dimmer is hot, let it cool first.
 2. **Find the top.** Slide up until the lamp gets no brighter, or takes as much power as you'll allow. Take `level()` for `top`.
 3. **Find the low.** Slide down slowly until the lamp first blinks. Take `level()` for `low`, and add about 1000 to spare.
-4. **Find the start.** Switch off, and on again at higher and higher settings, until the lamp lights with no delay. Take `level()` for `start_level`, and add about 1000, but stay within the top. A lamp that needs more than the top never lights. Try 10 for `start_length`, and more if the lamp goes out as the start ends.
+4. **Find the start.** Switch off, and on again at higher and higher settings, until the lamp lights with no delay. Take `level()` for `start_level`, and add about 1000, but stay within the top. A lamp that needs more than the top never lights. Try 10 for `start_length`, and more if the lamp goes out as the start ends. A lamp that's slow to strike should be lit for the start's last three half-waves, or it can take seconds to come down.
 5. **Give the setup, and try it.** Switch off, and on at setting 1. The lamp should light at once, drop to its lowest glow and stay lit. Leave learning on, so that a lamp that ages is held up and the slider begins from its new floor at the next switch-on. Turn it off if a loose contact keeps raising the floor.
 6. **Save it.** The dimmer stores nothing. At power-up, call `set_setup` and `set_floor` before you switch on, since a new setup ends a start.
 
@@ -166,9 +166,10 @@ These hold for any pulses, any alarms and any readings of the timer. They share 
 
 ### Learning the lamp
 - **`set_floor` replaces the floor,** with a higher or a lower one. It ends any boost, but a missing lamp keeps its boost unless the slider's level is now as high. Otherwise the floor rises only for a dropout with learning on, and falls only as the lamp goes missing.
-- **While the lamp counts as missing, it teaches nothing.** The floor stays at 0, or at what `set_floor` has given since, and no dropout is remembered. It's only back after 100 lit readings in a row, and no call but `poll` changes that count. That covers a lamp that's screwed into a socket that has been empty for about a second and a half with the light on. It doesn't cover one that's only being tightened.
+- **While the lamp counts as missing, it teaches nothing.** The floor stays at 0, or at what `set_floor` has given since, and no dropout is remembered. It's only back after 100 lit readings in a row, and no call but `poll` changes that count. That covers a lamp that's screwed into a socket that has been empty for about a second and a half with the light on, after any start. It doesn't cover one that's only being tightened.
 - **Nothing is learned without the rhythm.** A `poll` then leaves the floor alone, ends any boost and forgets a single dropout.
-- **A boost has limits.** It never passes the top, or the higher of half brightness and the start level. The rule for learning begins it no lower than the start level, and lets it down by at most 128 for each reading of the current. That `poll` then gives the lamp that boost is only tested.
+- **A boost has limits.** It never passes the top, or the higher of half brightness and the start level. The rule for learning begins it no lower than the start level, and lets it down by at most 128 for each reading of the current. That `poll` then gives the lamp that boost, until a start or a setting ends it, is only tested.
+- **A start waits for its lamp.** No reading from a start makes the lamp missing, counts toward that or lowers the floor. A `poll` that takes a lit one, with at most one of the start's firings left, ends any boost. That this is in time for the first half-wave after the start is only tested.
 - **The current is only read 200 to 400 us after a firing,** and only if that firing was at most 200 us late. A reading is learned from at most once, and only if the crossings at both ends of its half-wave were clear.
 
 ### The work in a call

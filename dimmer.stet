@@ -63,7 +63,7 @@ pub port Board {
 type Stage = close_window | fire(Plan) | sample(Plan)
 
 // When this half-wave's firing is, and which level it's for.
-type Plan { at: Int, level: Brightness } where at <= 2 * pulse.max_time
+type Plan { at: Int, level: Brightness, is_in_start: Bool } where at <= 2 * pulse.max_time
 
 pub type Dimmer {
   // The interrupts' own state.
@@ -310,7 +310,8 @@ pub fn Dimmer.set_floor(edit self, floor: Floor) {
   @output = Output.new(lamp, Slider.new(@output.slider.setup, floor), @share(), @brightness())
 }
 
-// Whether the lamp has drawn no current for about a second, even at the boost's limit.
+// Whether the lamp has drawn no current for about a second, even at the boost's limit. The time in
+// a start isn't counted.
 pub fn Dimmer.is_lamp_missing(self) -> Bool { @output.lamp.is_missing }
 
 // Changes the brightness from the next half-wave on, and ends any fade. Off takes effect at once.
@@ -370,6 +371,13 @@ pub fn Dimmer.poll(edit self) uses Board {
     @lit_run() <= (old self).lit_run() + Int(old @feedback.ready is not none)
   }
 
+  // A start never loses the lamp or its floor. If the lamp is lit as it ends, no boost outlasts it.
+  claim if old @feedback.ready is some(seen) and seen.is_in_start {
+    @floor() >= old @floor()
+      and (old @is_lamp_missing() or not @is_lamp_missing())
+      and if seen.outcome is :lit and old @start.firings_left <= 1 { @boost() == 0 }
+  }
+
   // A reading counts once, so one dropout can't pass for two.
   claim @feedback.ready is none and Lamp.learn.calls.size <= 1
   claim before Lamp.learn(_, reading, _) { old @feedback.ready == reading }
@@ -394,6 +402,8 @@ pub fn Dimmer.poll(edit self) uses Board {
     lamp.learn(reading, @output.slider.trims())
   }
 
+  // A lamp that the start has lit needs no letting down.
+  if lamp.has_struck and @start.is_ending_or_over() { lamp.end_boost() }
   @drive(lamp, @fade.at(Board.now()))
 }
 
@@ -466,6 +476,16 @@ pub fn Dimmer.on_alarm(edit self) uses Board {
 
   claim if @stage is :fire(plan) and @stage != old @stage {
     @start.is_planned == @is_starting() and if @is_starting() { plan.level >= @trims().start_level }
+  }
+
+  // A reading says whether its firing was planned in a start.
+  claim if @stage is :fire(plan) and @stage != old @stage { plan.is_in_start == @is_starting() }
+  claim if old @stage is :fire(plan) and @stage is :sample(fired) {
+    fired.is_in_start == plan.is_in_start
+  }
+
+  claim if old @stage is :sample(plan) and Board.has_current.calls.size == 1 {
+    @feedback.pending?.is_in_start == plan.is_in_start
   }
 
   claim if old @rhythm() is :locked {
@@ -550,13 +570,14 @@ fn Dimmer.close_window(edit self, now: Micros) {
   if not @tracker.close_window(now) { return }
   @feedback.end_half_wave(@tracker.heard_crossing())
   if @output.level > 0 and @tracker.rhythm() is :locked and @tracker.half_wave() is some(wave) {
-    (level, phase) = if @start.plan() {
+    is_in_start = @start.plan()
+    (level, phase) = if is_in_start {
       (@output.start_level, @output.start_phase)
     } else {
       (@output.level, @output.phase)
     }
 
-    @stage = :fire(Plan { at: firing_time(wave, phase), level })
+    @stage = :fire(Plan { at: firing_time(wave, phase), level, is_in_start })
   }
 }
 
@@ -576,7 +597,7 @@ fn Dimmer.fire(edit self, plan: Plan, now: Micros) {
 fn Dimmer.sample(edit self, plan: Plan, now: Micros) {
   @stage = :close_window
   if now <= plan.at + settling_time + max_lateness {
-    @feedback.sample(plan.level, Board.has_current())
+    @feedback.sample(plan.level, plan.is_in_start, Board.has_current())
   }
 }
 

@@ -11,9 +11,9 @@ pub type Feedback {
 
 pub fn Feedback.new() -> Feedback { Feedback {} }
 
-pub fn Feedback.sample(edit self, level: Brightness, has_current: Bool) {
+pub fn Feedback.sample(edit self, level: Brightness, is_in_start: Bool, has_current: Bool) {
   outcome: Outcome = if has_current { :lit } else if @was_lit { :dropped } else { :dark }
-  @pending = Reading { outcome, level }
+  @pending = Reading { outcome, level, is_in_start }
 }
 
 // If the closing crossing wasn't heard, the power may have failed, and the lamp isn't to blame.

@@ -1,5 +1,5 @@
 fn Feedback.half_wave(edit self, has_current: Bool, heard_crossing: Bool = true) {
-  @sample(5000, has_current)
+  @sample(5000, false, has_current)
   @end_half_wave(heard_crossing)
 }
 

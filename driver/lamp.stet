@@ -29,7 +29,7 @@ const patience = 100
 pub type Outcome = lit | dropped | dark
 
 // What came of firing one half-wave at this level.
-pub data Reading { outcome: Outcome, level: Brightness }
+pub data Reading { outcome: Outcome, level: Brightness, is_in_start: Bool = false }
 
 type Dropout { level: Floor, lit_since: Int } where 0 <= lit_since < memory
 
@@ -38,6 +38,9 @@ pub type Lamp {
   pub readonly is_missing: Bool = false,
   pub readonly boost: Brightness = 0,
   last_dropout: Dropout? = none,
+
+  // Whether the latest reading was of a half-wave in a start, and showed the lamp lit.
+  pub readonly has_struck: Bool = false,
 
   // The number of readings in a row that have gone against `is_missing`.
   doubts: Int = 0,
@@ -95,6 +98,9 @@ pub fn Lamp.learn(edit self, reading: Reading, trims: Trims = untrimmed) {
   // What has been learned is only forgotten with its lamp.
   claim if @floor < old @floor { @is_missing }
 
+  // A start is for waiting, so the count toward a missing lamp only begins after it.
+  claim if reading.is_in_start and not old @is_missing { not @is_missing and @doubts == 0 }
+
   // A lamp is only boosted for being dark, and is let down in each half-wave that it's lit.
   claim if reading.outcome is :lit {
     @boost == if old @is_missing { old @boost } else { max(old @boost - 128, 0) }
@@ -121,6 +127,7 @@ pub fn Lamp.learn(edit self, reading: Reading, trims: Trims = untrimmed) {
   }
 
   @note_presence(reading, limit)
+  @has_struck = reading.is_in_start and reading.outcome is :lit
 }
 
 fn Lamp.note_lit(edit self, level: Brightness) {
@@ -149,7 +156,8 @@ fn Lamp.note_dropout(edit self, level: Brightness) {
 
 fn Lamp.note_presence(edit self, reading: Reading, limit: Brightness) {
   is_lit = reading.outcome is :lit
-  is_against = if @is_missing { is_lit } else { not is_lit and reading.level >= limit }
+  seems_gone = not is_lit and not reading.is_in_start and reading.level >= limit
+  is_against = if @is_missing { is_lit } else { seems_gone }
   if not is_against {
     @doubts = 0
   } else if @doubts + 1 < patience {

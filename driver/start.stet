@@ -21,3 +21,7 @@ pub fn Start.plan(edit self) -> Bool {
 pub fn Start.note_firing(edit self) {
   if @is_planned { self = Start.new(@firings_left - 1) }
 }
+
+// Whether no more than one firing is left. That's the main loop's last sure chance to change the
+// level of the first half-wave after the start.
+pub fn Start.is_ending_or_over(self) -> Bool { @firings_left <= 1 }
