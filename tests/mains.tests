@@ -136,13 +136,25 @@ test "a neighbor's spike of 100 us never costs a half-wave, even with 100 us of 
   }
 }
 
+// Runs four seconds in which the frequency changes by this much before each half-wave.
+fn drift(edit bench: Bench, change: F64) -> List<HalfWave> {
+  List.filled_by(400, _ => {
+    bench.world.hertz += change
+    bench.run(1)[0]
+  })
+}
+
 test "it follows a generator that drifts by 1 Hz a second" {
   change = each(-0.01, 0.01)
   var bench = running_bench(World {})
-  for _ in 0..400 {
-    bench.world.hertz += change
-    expect_steady(bench.run(1), 250.0)
-  }
+  expect_steady(drift(edit bench, change), 250.0)
+}
+
+test "a neighbor's spike beside the crossing costs no half-wave in a drift" {
+  (neighbor, change) = each((0.992, 0.01), (0.036, -0.01))
+  world = World { rising_delay: 200, falling_delay: 200, neighbor, spike_width: 100 }
+  var bench = running_bench(world, each(0..4), warm_up: 100)
+  expect_steady(drift(edit bench, change), 250.0)
 }
 
 test "in a power cut it stops within five half-waves, and it comes back by itself" {
