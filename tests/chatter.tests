@@ -79,3 +79,78 @@ test "a dimmer that's locked misses no half-wave when chatter begins" {
   var rig = Rig.locked()
   expect_steady(rig.run(1000, each(three_spikes, two_spikes)), 0)
 }
+
+type Gap = Int where 1 <= it <= 200
+type Width = Int where 1 <= it <= 100
+
+// Each spike begins a gap after the pulse before it.
+type Spikes = List<(Gap, Width)> where it.size <= 3
+
+// The times of the spikes' pulses, if the first gap begins at `from`.
+fn pulses_of(spikes: [(Gap, Width)], from: Int = 0) -> List<Int> {
+  var pulses = List<Int>(), at = from
+  for (gap, width) in spikes {
+    pulses.extend([at + gap, at + gap + width])
+    at += gap + width
+  }
+
+  pulses
+}
+
+// Any pulse of the chatter may be taken for the crossing, and the loop can overshoot that.
+fn expect_no_half_wave_lost(rising: Spikes, falling: Spikes, is_before: Bool, is_locked: Bool) {
+  chatter = [rising, falling].map(spikes => [0] + pulses_of(spikes))
+  length = max(chatter[0].max() else 0, chatter[1].max() else 0)
+  var rig = if is_locked { Rig.locked() } else { Rig.new() }
+  half_waves = List.filled_by(250, n => {
+    pulses = chatter[n % 2]
+    rig.run_half_wave(if is_before { pulses.reversed().map(at => -at) } else { pulses })
+  })
+
+  expect_steady(half_waves[if is_locked { 0 } else { 50 }..], length * 3 / 2)
+}
+
+test "up to three spikes on one side of each crossing cost no half-wave" (
+  rising: Spikes,
+  falling: Spikes?,
+  is_before: Bool,
+  is_locked: Bool,
+) {
+  expect_no_half_wave_lost(rising, falling else rising, is_before, is_locked)
+}
+
+test "nor do they if they're evenly spaced, whether at both crossings or at one" {
+  (is_before, is_locked) = (each(false, true), each(false, true))
+  for gap in 20..=200 by 30 {
+    for width in 10..=100 by 30 {
+      spikes = Spikes(List.filled(3, (Gap(gap), Width(width))))
+      expect_no_half_wave_lost(spikes, spikes, is_before, is_locked)
+      expect_no_half_wave_lost(spikes, [], is_before, is_locked)
+    }
+  }
+}
+
+// A spike that's only half in the window leaves a lone pulse, which passes for a crossing.
+fn is_split_by_window(pulses: [Int]) -> Bool {
+  pulses.count(at => at < -400) % 2 == 1 or pulses.count(at => at > 400) % 2 == 1
+}
+
+test "with no mains, whole spikes anywhere in the window don't put off the dark" (spikes: Spikes) {
+  locked = Rig.locked()
+  for from in -1000..400 by 25 {
+    pulses = pulses_of(spikes, from)
+    if is_split_by_window(pulses) { continue }
+    var rig = copy locked
+    half_waves = rig.run(20, pulses)
+    expect_steady(half_waves[..4], 0)
+    expect half_waves[4..].all(firings => firings.is_empty())
+  }
+}
+
+// In every second half-wave, the window hears just what it did with the mains.
+test "chatter that outlasts the mains doesn't put off the dark" {
+  pulses = each(three_spikes, two_spikes)
+  var rig = Rig.locked()
+  _ = rig.run(each(0, 50, 51), pulses)
+  expect rig.run(200, pulses.first_items(pulses.size - 1))[4..].all(firings => firings.is_empty())
+}

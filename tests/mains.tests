@@ -157,6 +157,16 @@ test "a neighbor's spike beside the crossing costs no half-wave in a drift" {
   expect_steady(drift(edit bench, change), 250.0)
 }
 
+test "wherever a neighbor's spike of 100 us is, it costs no half-wave in a drift" {
+  (skew, change) = (each(0, 250), each(-0.01, 0.01))
+  for offset in -700..700 by 20 {
+    neighbor = F64((10_200 + offset) % 10_000) / 10_000.0
+    world = World { rising_delay: 200 + skew, falling_delay: 200 - skew, spike_width: 100 }
+    var bench = running_bench(World { ..world, neighbor }, offset, warm_up: 100)
+    expect_steady(drift(edit bench, change), 450.0)
+  }
+}
+
 test "in a power cut it stops within five half-waves, and it comes back by itself" {
   var bench = running_bench(World { spikes: each(0.0, 2.0) })
   bench.world.has_power = false
