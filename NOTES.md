@@ -6,7 +6,7 @@
 
 ## Rules that must always hold
 1. The switch fires at most once in a half-wave, as the dimmer estimates it. That's once in a true half-wave too, while the estimate is within 500 us of the true crossings. Only a jump of over 400 us in phase, or a sudden change of frequency, may put more in one, and only until the rhythm is lost.
-2. The switch never fires while the rhythm is lost. Not firing without mains comes before riding out wide spikes right beside the crossing, so those over 100 us can blink the light or keep it off.
+2. The switch never fires while the rhythm is lost. Not firing without mains comes before riding out spikes right beside the crossing, so those over 100 us, and chatter that can't be told from having no mains, can blink the light or keep it off.
 3. A pulse outside the expected window doesn't move the estimate, and never counts against the rhythm.
 4. At a steady frequency, with one share, and with one setup or none, a brighter setting never fires later than a dimmer one. A lamp's needs come first, so the one exception is while the dimmer one's lamp is held above the brighter one's level, by a start, a boost, or a higher floor or bottom.
 5. A light that's off stays off, and one that's on is never driven below the lowest level learned for its lamp, whatever the share, unless a setup's top is lower or its learning is off. A new floor counts from the next half-wave, as a new setting does.
@@ -33,6 +33,8 @@
 - Each direction of the detector's delay may be up to 600 us from the mean, and the mean up to 500 us either side of the crossing.
 - A supply outside about 43 to 67 Hz is no rhythm, and the light stays off. But a lock outlasts a switch to an exact odd multiple of its frequency, in phase.
 - Two opposite pulses within 200 us are a spike, and are ignored, unless they're right beside the crossing.
+- If an end of the window splits a spike, so that its other half seems to take back the crossing's pulse, the crossing is inferred. That needs this window and the last to show, with no pulse within 200 us of their other end, that the detector's output has changed in between. Otherwise the crossing is silent.
+- An inferred crossing counts as clear, but also as the first of the four silent ones. Straight after a clear or crowded crossing it doesn't move the estimate. Otherwise its error is taken as at least 100 us toward the split spike, so steady chatter can make the firing wander by a few tens of microseconds.
 - Two opposite pulses within 600 us, with no other within 900 us, are a glitch. Locking needs one whole cycle with no false pulses but spikes and glitches. If it had a glitch, or three glitches have come at an even pace in the last second, the next six crossings have to be heard too, with nothing but spikes beside them, and `rhythm()` is `searching` until then. They count toward the 31.
 - The rhythm is also lost if more than about a third of the crossings are silent or crowded. Dense noise with no mains takes about a quarter of a second to lose it, and sometimes over half a second.
 - It follows a drift of 1 Hz a second. A much faster one loses the rhythm, which is then found again.

@@ -143,7 +143,7 @@ These hold for any pulses, any alarms and any readings of the timer. They share 
 - **No firing without the rhythm.** The switch fires only while the rhythm is locked, and never 60 ms or more after the last pulse. That noise and glitches alone can't make or keep a lock is only tested, and has limits.
 - **A pulse outside the window does nothing.** Once there's an estimate, a pulse more than 400 us from its expected time changes nothing at all.
 - **A clear crossing keeps the rhythm.** From 45 to 65 Hz, the rhythm is never lost at a crossing that's judged clear, which means that it had just the expected pulse.
-- **Jitter is damped.** Once locked, a pulse moves the crossing by an eighth of its measured error, and the half-wave's length by a 64th, to within 2 us, however many pulses have gone missing. How much of a long run of jitter reaches the light is only tested.
+- **Jitter is damped.** Once locked, a pulse moves the crossing by an eighth of its measured error, and the half-wave's length by a 64th, to within 2 us, however many pulses have gone missing. A crossing that's only inferred (see below) does the same, or moves nothing. How much of a long run of jitter reaches the light is only tested.
 - **It fires when its level says.** While there's an estimate, an alarm is always asked for. Each half-wave that begins locked and on gets one at its level's firing time. The switch never fires before that. It does fire when the alarm comes, unless it's been switched off or isn't 500 us clear of the crossings.
 - **Brighter is never later,** unless a floor, a start, a boost or the slider's bottom holds the dimmer setting up. Take two dimmers with the same share, setup and estimate, whose alarms are equally late. If both fire, the one that's set brighter fires no later, even during fades. That two dimmers on one mains keep the same estimate is only tested.
 
@@ -170,7 +170,7 @@ These hold for any pulses, any alarms and any readings of the timer. They share 
 - **Nothing is learned without the rhythm.** A `poll` then leaves the floor alone, ends any boost and forgets a single dropout.
 - **A boost has limits.** It never passes the top, or the higher of half brightness and the start level. The rule for learning begins it no lower than the start level, and lets it down by at most 128 for each reading of the current. That `poll` then gives the lamp that boost, until a start or a setting ends it, is only tested.
 - **A start waits for its lamp.** No reading from a start makes the lamp missing, counts toward that or lowers the floor. A `poll` that takes a lit one, with at most one of the start's firings left, ends any boost. That this is in time for the first half-wave after the start is only tested.
-- **The current is only read 200 to 400 us after a firing,** and only if that firing was at most 200 us late. A reading is learned from at most once, and only if the crossings at both ends of its half-wave were clear.
+- **The current is only read 200 to 400 us after a firing,** and only if that firing was at most 200 us late. A reading is learned from at most once, and only if the crossings at both ends of its half-wave were clear or inferred.
 
 ### The work in a call
 - Neither interrupt, nor any call that changes a Dimmer, hangs, allocates or panics, given a Board that doesn't.
@@ -192,7 +192,14 @@ These hold for any pulses, any alarms and any readings of the timer. They share 
 - No floor can stop the blinking if learning is off, or if the lamp needs over half brightness to hold. Such a lamp can blink for as long as the cut lasts, and its boosts can take more power than it took before the cut. Keep the setup's low level above what the lamp holds.
 - With no higher start level, a boost stops at half brightness, whatever the setting was before the cut. So a lamp that needs more to start can stay dark under a cut, be reported missing and lose its floor. When the share goes back up, it lights only if the setting is high enough to start it, even if it was lit before the cut. Give such a lamp a setup with a start level.
 
-**A spike right beside the crossing can be taken for it.** Of three pulses within 200 us of each other, the closer two count as the spike. So a neighboring dimmer that switches just there can shift the firing by twice its spike's width, or a little more. Spikes of up to 100 us cost no half-waves. A wider one that keeps coming within about 450 us of the crossing's pulse can blink the light or keep it off.
+**A spike right beside the crossing can be taken for it.** Of three pulses within 200 us of each other, the closer two count as the spike. So a neighboring dimmer that switches just there can shift the firing by twice its spike's width, or a little more. One spike of up to 100 us costs no half-waves, wherever it is, even in a drift of 1 Hz a second. A wider one that keeps coming within about 450 us of the crossing's pulse can blink the light or keep it off.
+
+**Some chatter can't be told from having no mains.** Only the pulses within 400 us of the expected one are heard. If an end of that window splits a spike, what's left looks like spikes with no crossing. The dimmer then *infers* the crossing, if the window's other end shows that the detector's output has changed since the last half-wave. So chatter costs no half-waves if its spikes are up to 100 us wide and 200 us apart, it's over within 500 us, and it's the same at every crossing or every second one. That's only tested. These can blink the light or keep it off:
+- Chatter that comes within 200 us of both ends of the window, or that lasts over 500 us. Three even spikes on one side of the crossing are still fine.
+- Chatter that differs with the direction, so that the window splits a spike at its beginning and at its end by turns. That's just what steady spikes do with no mains.
+- Any pulse of the chatter can be taken for the crossing, so the firing can be off by the chatter's length, and for a moment by half as much again. With over 1 ms of chatter, the lowest setting can give full power.
+
+Nothing is inferred from two windows of spikes alone. But half of a spike can still pass for a crossing, so steady spikes can put off the dark in a power cut, usually by a few half-waves. A run of them that's over 400 us long can, rarely, keep the lock for good, in a cut or if a jump in phase puts it where the crossing was.
 
 **A glitch has to be short, and clear of the crossings.** It's a flip of the detector's output for up to 600 us. With one in any or every half-wave, at least 1 ms from each crossing's pulse, the dimmer locks onto the true crossings within half a second. That's only tested.
 - A flip that's over 600 us wide, or that's wider than a spike and within 900 us of a crossing's pulse, can spoil its half-wave for the search. Locking needs two half-waves in a row that aren't spoiled, so such a flip can keep the light off if it comes in every half-wave, or in a fixed pattern. A lock that's already made doesn't mind it, unless it comes within 400 us of the crossing's pulse.
@@ -208,4 +215,4 @@ These hold for any pulses, any alarms and any readings of the timer. They share 
 **Missing pulses can make a fast supply look like mains.** If two in three go missing for a whole cycle, a supply of 150 Hz is locked onto as 50 Hz.
 
 ## What's only tested
-That it does lock and stay locked, how near the right instant it fires, how short the interrupts are, that the floor it finds is the right one for the lamp, and that a start lights it. The tests run it against the simulator, with jitter, spikes, glitches, missing pulses, a neighboring dimmer, drift, jumps in phase, power cuts, late alarms, fades, slow currents and lamps that drop out. They also compare the loop, the table and the fades with plain versions in floating point, and the rules for a setup and a share with a plain model. It hasn't been tried on real hardware. NOTES.md has the finer rules.
+That it does lock and stay locked, how near the right instant it fires, how short the interrupts are, that the floor it finds is the right one for the lamp, and that a start lights it. The tests run it against the simulator, with jitter, spikes, chatter, glitches, missing pulses, a neighboring dimmer, drift, jumps in phase, power cuts, late alarms, fades, slow currents and lamps that drop out. They also compare the loop, the table and the fades with plain versions in floating point, and the rules for a setup and a share with a plain model. It hasn't been tried on real hardware. NOTES.md has the finer rules.

@@ -4,8 +4,9 @@ import ./pulse { Micros, Pulse, max_time }
 import ./search { Search }
 import ./window { Arrival, Window }
 
-// A clear crossing earns 1, and any other costs `doubt`. The rhythm is locked when trust is first
-// full, and lost when it runs out. Random noise makes under half of the crossings look clear.
+// A crossing that's clear or inferred earns 1, and any other costs `doubt`. The rhythm is locked
+// when trust is first full, and lost when it runs out. Random noise makes under half of the
+// crossings look clear.
 const first_trust = 4
 const full_trust = 32
 const doubt = 2
@@ -24,7 +25,7 @@ type Track {
   window: Window,
   trust: Trust,
   silence: Silence,
-  was_clear: Bool,
+  was_heard: Bool,
   is_locked: Bool,
 
   // The time of the last pulse that came inside a window, or else of the one that ended the search.
@@ -55,8 +56,8 @@ pub fn Tracker.window_closes_at(self) -> Int? { (try @track).estimate.window_clo
 // The half-wave that began at the last crossing whose window has closed.
 pub fn Tracker.half_wave(self) -> HalfWave? { (try @track).estimate.half_wave() }
 
-// Whether that crossing was heard clearly, and not just estimated.
-pub fn Tracker.heard_crossing(self) -> Bool { @track is some(track) and track.was_clear }
+// Whether that crossing was clear or inferred, and not just estimated.
+pub fn Tracker.heard_crossing(self) -> Bool { @track is some(track) and track.was_heard }
 
 pub spec fn Tracker.heard_at(self) -> Int? { (try @track).heard_at }
 
@@ -76,7 +77,7 @@ pub fn Tracker.hear(edit self, pulse: Pulse) {
       window: Window.new(),
       trust: first_trust + guess.confirmations,
       silence: 0,
-      was_clear: false,
+      was_heard: false,
       is_locked: false,
       heard_at: proof_only(pulse.at),
     }
@@ -103,7 +104,7 @@ pub fn Tracker.close_window(edit self, now: Micros) -> Bool {
 
   // A crowded window is no sign of the mains, since noise alone can fill one.
   claim if result and @heard_crossing() {
-    old @track is some(track) and track.window.verdict() is :clear(_)
+    old @track is some(track) and track.window.verdict() is :clear(_) | :inferred(_)
   }
 
   // A clear crossing never loses a rhythm of 45 to 65 Hz, whatever the detector is like.
@@ -122,7 +123,12 @@ pub fn Tracker.close_window(edit self, now: Micros) -> Bool {
       and old @track is some(track)
       and (old self).half_wave() is some(ended)
       and @half_wave() is some(begun) {
-    error = if track.window.verdict() is :clear(late_by) { late_by } else { 0 }
+    error = match track.window.verdict() {
+      :clear(late_by) => late_by
+      :inferred(late_by) if track.silence > 0 => late_by
+      else => 0
+    }
+
     (8 * (begun.start - ended.end) - error).abs() < 8
       and (64 * ((begun.end - begun.start) - (ended.end - ended.start)) - error).abs() < 128
   }
@@ -143,20 +149,27 @@ pub fn Tracker.close_window(edit self, now: Micros) -> Bool {
 fn Track.next(self) -> Track? {
   require @estimate.expected_at() <= max_time
 
+  // An inferred crossing shows that the last one came, but may itself be spikes as the power fails.
+  // So it begins a silence, and doesn't steer until one is under way.
   verdict = @window.verdict()
-  silence = try Silence.of(if verdict is :silent { @silence + 1 } else { 0 })
-  earned = if verdict is :clear(_) { 1 } else { -doubt }
+  (silent_for, earned, error) = match verdict {
+    :clear(late_by) => (0, 1, late_by)
+    :inferred(late_by) => (1, 1, if @silence > 0 { late_by } else { 0 })
+    :unclear => (0, -doubt, 0)
+    :silent => (@silence + 1, -doubt, 0)
+  }
+
+  silence = try Silence.of(silent_for)
   trust = try Trust.of(min(@trust + earned, full_trust))
 
   // A guess shifts down halfway to its lock, so that it has steadied before the lamp shows it.
   gear: Gear = if @is_locked or @trust > full_trust / 2 { :slow } else { :fast }
-  error: Error = if verdict is :clear(late_by) { late_by } else { 0 }
   Track {
     estimate: try @estimate.next(error, gear),
-    window: Window.new(),
+    window: @window.next(),
     trust,
     silence,
-    was_clear: verdict is :clear(_),
+    was_heard: verdict is :clear(_) | :inferred(_),
     is_locked: @is_locked or trust == full_trust,
     heard_at: @heard_at,
   }

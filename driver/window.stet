@@ -6,8 +6,21 @@ import ./pulse { max_spike }
 pub data Arrival { is_expected: Bool, error: Error }
 
 // Leaving out spikes, `clear` is just one pulse, in the expected direction. Several are `unclear`,
-// since dense noise would put some in every window.
-pub type Verdict = silent | unclear | clear(Error)
+// since dense noise would put some in every window. `inferred` would be clear, if a pulse near one
+// end is half of a spike whose other half is outside, and the last window bears that out.
+pub type Verdict = silent | unclear | clear(Error) | inferred(Error)
+
+// A spike that's split by an end of the window has no pulse within this of the middle.
+const inner_window = half_window - max_spike
+
+// An inferred crossing's error is at least this, toward the spike that's split. So the window moves
+// until it hears the other half, and can't rest on a neighbor's spikes that have none.
+const nudge = 100
+
+// Whether the detector's output is known to have rested as it should before the crossing as the
+// window opened, and as it should after the crossing as the window closed. With no mains it always
+// rests at one level, so neither can be true of two windows in a row.
+type Ends { opened_right: Bool = false, closed_right: Bool = false }
 
 // A spike takes back only one pulse, so a count that has reached 3 never gets back to 1.
 const many = 3
@@ -23,25 +36,43 @@ pub type Window {
 
   // When the last spike that took back a pulse ended.
   spike_end: Error = 0,
+
+  // Whether the first pulse was taken for the end of a spike from before the window.
+  opened_in_spike: Bool = false,
+
+  ends: Ends = Ends {},
+  last_ends: Ends = Ends {},
 }
   claim if @newest is some(arrival) and arrival.counts() { @count > 0 }
 
 pub fn Window.new() -> Window { Window {} }
 
+// The window for the crossing after this one.
+pub fn Window.next(self) -> Window { Window { last_ends: @ends } }
+
 // A backward pulse near either end of the window may be half of a spike, whose other half is
 // outside. If that counted, a neighboring dimmer that fired just there would keep the light off.
-fn Arrival.counts(self) -> Bool { @is_expected or @error.abs() <= half_window - max_spike }
+fn Arrival.counts(self) -> Bool { @is_expected or @error.abs() <= inner_window }
 
 pub inline fn Window.hear(edit self, arrival: Arrival) {
+  if @first is none and @newest is none {
+    @ends.opened_right = arrival.is_expected and arrival.error >= -inner_window
+  }
+
+  @ends.closed_right = arrival.is_expected and arrival.error <= inner_window
   if @newest is some(newest) and arrival.error - newest.error <= max_spike {
     if arrival.is_expected == newest.is_expected { return }
-    if newest.counts() {
-      @count -= 1
-      @spike_end = arrival.error
-    }
+    if not newest.counts() and newest.error < 0 and @last_ends.closed_right {
+      @opened_in_spike = true
+    } else {
+      if newest.counts() {
+        @count -= 1
+        @spike_end = arrival.error
+      }
 
-    @newest = none
-    return
+      @newest = none
+      return
+    }
   }
 
   if arrival.counts() {
@@ -62,6 +93,14 @@ fn Window.restores_first(self, arrival: Arrival) -> Bool {
 
 pub fn Window.verdict(self) -> Verdict {
   if @count > 1 { return :unclear }
-  if @count == 1 and @first is some(only) and only.is_expected { return :clear(only.error) }
+  first = @first else return :silent
+  if not first.is_expected { return :silent }
+  if @count == 1 {
+    if not @opened_in_spike { return :clear(first.error) }
+    if @ends.closed_right { return :inferred(min(first.error, -nudge)) }
+  } else if @spike_end > inner_window and @ends.opened_right and @last_ends.opened_right {
+    return :inferred(max(first.error, nudge))
+  }
+
   :silent
 }

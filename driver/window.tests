@@ -1,10 +1,12 @@
 import ./pulse { Edge }
 
-fn verdict_on(arrivals: [(Edge, Error)]) -> Verdict {
-  var window = Window.new()
-  for (edge, error) in arrivals { window.hear(Arrival { is_expected: edge is :rising, error }) }
-  window.verdict()
+// A rising pulse is the one that's expected.
+fn Window.after(take self, arrivals: [(Edge, Error)]) -> Window {
+  for (edge, error) in arrivals { @hear(Arrival { is_expected: edge is :rising, error }) }
+  self
 }
+
+fn verdict_on(arrivals: [(Edge, Error)]) -> Verdict { Window.new().after(arrivals).verdict() }
 
 test "one pulse in the right direction is clear" {
   expect verdict_on([]) == :silent
@@ -33,6 +35,55 @@ test "a pulse that bounces counts once" {
 
 test "half of a spike at either end of the window doesn't hide the real pulse" {
   expect verdict_on([(:falling, -390), (:rising, 0), (:falling, 390)]) == :clear(0)
+}
+
+fn second_verdict(last: [(Edge, Error)], arrivals: [(Edge, Error)]) -> Verdict {
+  Window.new().after(last).next().after(arrivals).verdict()
+}
+
+test second_verdict {
+  [(:rising, -200)], [(:rising, 150), (:falling, 201)]                 => :inferred(150)
+  [(:rising, 0)], [(:rising, 99), (:falling, 201)]                     => :inferred(100)
+  [(:rising, 0)], [(:falling, -201), (:rising, -99)]                   => :inferred(-100)
+  [(:rising, -200)], [(:rising, 150), (:falling, 200)]                 => :silent
+  [(:rising, -201)], [(:rising, 150), (:falling, 201)]                 => :silent
+  [(:falling, 0)], [(:rising, 150), (:falling, 201)]                   => :silent
+  [], [(:rising, 150), (:falling, 201)]                                => :silent
+  [(:rising, 200)], [(:falling, -201), (:rising, -150)]                => :inferred(-150)
+  [(:rising, 200)], [(:falling, -200), (:rising, -150)]                => :silent
+  [(:rising, 201)], [(:falling, -201), (:rising, -150)]                => :silent
+  [(:falling, 0)], [(:falling, -201), (:rising, -150)]                 => :silent
+  [], [(:falling, -201), (:rising, -150)]                              => :silent
+  [(:rising, 0)], [(:falling, -201), (:rising, -150), (:falling, 201)] => :silent
+}
+
+// The gap before each spike, and its width.
+type Gap = Int where 1 <= it <= 400
+type Width = Int where 1 <= it <= 200
+
+// What a window hears of spikes that flip the output in this direction and back.
+fn arrivals_of(spikes: [(Gap, Width)], edge: Edge, from: Int) -> List<(Edge, Error)> {
+  var arrivals = List<(Edge, Error)>(), at = from
+  for (gap, width) in spikes {
+    if Error.of(at + gap) is some(error) { arrivals.push((edge, error)) }
+    at += gap + width
+    if Error.of(at) is some(error) { arrivals.push((edge.opposite(), error)) }
+  }
+
+  arrivals
+}
+
+test "no crossing is inferred from two windows of spikes alone" (
+  a: List<(Gap, Width)>,
+  b: List<(Gap, Width)>,
+  edge: Edge,
+) {
+  for last_from in -600..400 by 50 {
+    last = arrivals_of(a, edge, last_from)
+    for from in -600..400 by 50 {
+      expect second_verdict(last, arrivals_of(b, edge.opposite(), from)) is not :inferred(_)
+    }
+  }
 }
 
 test "pulses that are far apart are unclear" {

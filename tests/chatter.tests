@@ -1,13 +1,18 @@
 // Runs the whole dimmer on exact 50 Hz mains, with a detector that chatters at the crossings.
 import dimmer { Board, Dimmer, Edge, Micros }
 
-type Registers { time: Micros = 0, alarm: Int? = none, firings: List<Int> = [] }
+type Registers {
+  time: Micros = 0,
+  alarm: Int? = none,
+  firings: List<Int> = [],
+  is_lit: Bool = true,
+}
 
 Registers is Board {
   fn now(self) -> Micros { @time }
   fn set_alarm(edit self, at: Int) { @alarm = at }
   fn fire(edit self) { @firings.push(@time) }
-  fn has_current(self) -> Bool { true }
+  fn has_current(self) -> Bool { @is_lit }
 }
 
 type Rig { dimmer: Dimmer, board: Registers, crossing: Int, edge: Edge }
@@ -72,19 +77,26 @@ test "a new dimmer locks through chatter, and fires on time" {
   var rig = Rig.new()
   _ = rig.run(50, pulses)
   expect rig.dimmer.rhythm() == :locked
-  expect_steady(rig.run(1000, pulses), 0)
+  expect_steady(rig.run(1000, pulses), 50)
 }
 
 test "a dimmer that's locked misses no half-wave when chatter begins" {
   var rig = Rig.locked()
-  expect_steady(rig.run(1000, each(three_spikes, two_spikes)), 0)
+  expect_steady(rig.run(1000, each(three_spikes, two_spikes)), 50)
+}
+
+test "the lamp is still watched through chatter" {
+  var rig = Rig.locked()
+  rig.board.is_lit = false
+  _ = rig.run(110, three_spikes)
+  expect rig.dimmer.is_lamp_missing()
 }
 
 type Gap = Int where 1 <= it <= 200
 type Width = Int where 1 <= it <= 100
 
 // Each spike begins a gap after the pulse before it.
-type Spikes = List<(Gap, Width)> where it.size <= 3
+type Spikes = List<(Gap, Width)> where it.size <= 8
 
 // The times of the spikes' pulses, if the first gap begins at `from`.
 fn pulses_of(spikes: [(Gap, Width)], from: Int = 0) -> List<Int> {
@@ -97,37 +109,75 @@ fn pulses_of(spikes: [(Gap, Width)], from: Int = 0) -> List<Int> {
   pulses
 }
 
-// Any pulse of the chatter may be taken for the crossing, and the loop can overshoot that.
-fn expect_no_half_wave_lost(rising: Spikes, falling: Spikes, is_before: Bool, is_locked: Bool) {
-  chatter = [rising, falling].map(spikes => [0] + pulses_of(spikes))
-  length = max(chatter[0].max() else 0, chatter[1].max() else 0)
-  var rig = if is_locked { Rig.locked() } else { Rig.new() }
-  half_waves = List.filled_by(250, n => {
-    pulses = chatter[n % 2]
-    rig.run_half_wave(if is_before { pulses.reversed().map(at => -at) } else { pulses })
-  })
-
-  expect_steady(half_waves[if is_locked { 0 } else { 50 }..], length * 3 / 2)
+// The crossing's pulse, and those of the spikes that are over within `length` of it.
+fn chatter_of(spikes: [(Gap, Width)], length: Int) -> List<Int> {
+  count = pulses_of(spikes).count(at => at <= length) / 2
+  [0] + pulses_of(spikes[..count])
 }
 
-test "up to three spikes on one side of each crossing cost no half-wave" (
-  rising: Spikes,
-  falling: Spikes?,
-  is_before: Bool,
-  is_locked: Bool,
+fn mirrored(pulses: [Int]) -> List<Int> { pulses.reversed().map(at => -at) }
+
+fn Rig.run_by_turns(edit self, count: Size, rising: [Int], falling: [Int]) -> List<List<Int>> {
+  List.filled_by(count, n => @run_half_wave(if n % 2 == 0 { rising } else { falling }))
+}
+
+// Any pulse of the chatter may be taken for the crossing, and the loop can overshoot that by half.
+fn expect_no_half_wave_lost(rising: [Int], falling: [Int]) {
+  tolerance = ((rising + falling).map(at => at.abs()).max() else 0) * 3 / 2
+  var fresh = Rig.new(), locked = Rig.locked()
+  expect_steady(fresh.run_by_turns(250, rising, falling)[50..], tolerance)
+  expect_steady(locked.run_by_turns(250, rising, falling), tolerance)
+}
+
+test "chatter of up to 500 us costs no half-wave, wherever in it the crossing is" (
+  spikes: Spikes,
+  spikes_before: u8,
 ) {
-  expect_no_half_wave_lost(rising, falling else rising, is_before, is_locked)
+  chatter = chatter_of(spikes, 500)
+  crossing = chatter[spikes_before % (chatter.size / 2 + 1) * 2]
+  pulses = chatter.map(at => at - crossing)
+  expect_no_half_wave_lost(pulses, pulses)
+  expect_no_half_wave_lost(pulses, [0])
 }
 
-test "nor do they if they're evenly spaced, whether at both crossings or at one" {
-  (is_before, is_locked) = (each(false, true), each(false, true))
+test "nor do three spikes that are evenly spaced, before or after the crossing" {
   for gap in 20..=200 by 30 {
     for width in 10..=100 by 30 {
-      spikes = Spikes(List.filled(3, (Gap(gap), Width(width))))
-      expect_no_half_wave_lost(spikes, spikes, is_before, is_locked)
-      expect_no_half_wave_lost(spikes, [], is_before, is_locked)
+      after = [0] + pulses_of(List.filled(3, (Gap(gap), Width(width))))
+      for pulses in [after, mirrored(after)] {
+        expect_no_half_wave_lost(pulses, pulses)
+        expect_no_half_wave_lost(pulses, [0])
+      }
     }
   }
+}
+
+// The search takes the first pulse for the crossing, so a gap of 101 us is left for a spike.
+test "nor does chatter whose gaps are wider than its spikes" {
+  expect_no_half_wave_lost([0], [-401, -301, -201, -101, 0])
+}
+
+test "a new dimmer locks through chatter of up to 400 us that differs with the direction" (
+  rising: Spikes,
+  falling: Spikes,
+  is_mirrored: Bool,
+) {
+  other = chatter_of(falling, 400)
+  var rig = Rig.new()
+  half_waves = rig.run_by_turns(
+    250,
+    chatter_of(rising, 400),
+    if is_mirrored { mirrored(other) } else { other },
+  )
+  expect_steady(half_waves[50..], 400)
+}
+
+// README.md gives these limits.
+test "chatter keeps the light off if it's split by both ends of the window, at once or by turns" {
+  long: List<Int> = [-410, -310, -205, -105, 0, 105, 205, 310, 410]
+  (rising, falling) = each((long, long), (three_spikes, mirrored(two_spikes)))
+  var rig = Rig.locked()
+  expect rig.run_by_turns(200, rising, falling)[6..].all(firings => firings.is_empty())
 }
 
 // A spike that's only half in the window leaves a lone pulse, which passes for a crossing.
@@ -137,7 +187,7 @@ fn is_split_by_window(pulses: [Int]) -> Bool {
 
 test "with no mains, whole spikes anywhere in the window don't put off the dark" (spikes: Spikes) {
   locked = Rig.locked()
-  for from in -1000..400 by 25 {
+  for from in -2000..400 by 25 {
     pulses = pulses_of(spikes, from)
     if is_split_by_window(pulses) { continue }
     var rig = copy locked
@@ -153,4 +203,18 @@ test "chatter that outlasts the mains doesn't put off the dark" {
   var rig = Rig.locked()
   _ = rig.run(each(0, 50, 51), pulses)
   expect rig.run(200, pulses.first_items(pulses.size - 1))[4..].all(firings => firings.is_empty())
+}
+
+// The window hears just what it would of chatter, until it has moved.
+test "after a jump in phase, it doesn't stay on a neighbor's spikes that are where the crossing was" (
+  spikes: Spikes,
+) {
+  ringing = pulses_of(spikes).map(at => at - spikes[0].0)
+  short = ringing[..ringing.count(at => at < 400) / 2 * 2]
+  locked = Rig.locked()
+  for from in -800..400 by 50 {
+    var rig = copy locked
+    half_waves = rig.run(120, short.map(at => from + at) + [2000])
+    expect half_waves[100..].all(firings => firings == [8081])
+  }
 }
