@@ -187,6 +187,18 @@ test "noise alone can't keep it going for 0.7 s" {
   expect is_dark(bench.run(300)[70..])
 }
 
+test "after these short power cuts in dense noise, the lowest setting doesn't flash or fire twice" {
+  (seed, strays, spikes) = each((1080, 20.0, 0.0), (6885, 20.0, 0.0), (10_764, 0.0, 20.0))
+  var bench = Bench.new(World { hertz: 60.0 }, seed: seed)
+  bench.dimmer.set_brightness(1)
+  _ = bench.run(60)
+  bench.world = World { hertz: 60.0, has_power: false, strays, spikes, spike_width: 300 }
+  _ = bench.run(22)
+  bench.world.has_power = true
+  after = bench.run(30)
+  expect fire_at_most_once(after) and after.all(wave => wave.firings.all(at => at >= 4000.0))
+}
+
 test "it never fires on a supply that's out of range" {
   var bench =
     running_bench(World { hertz: each(16.7, 40.0, 70.0, 100.0, 150.0, 400.0) }, warm_up: 0)
