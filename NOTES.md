@@ -5,7 +5,7 @@
 - Should a hot dimmer light a lamp that needs more than half brightness to start, and has no start level? The ticket says that a lamp still lights, but also that an empty socket gets no more than 32768, and the two look the same. So rule 11 goes by the level after the cut, and such a lamp can stay dark at a setting that would light it at a share of 100.
 
 ## Rules that must always hold
-1. The switch fires at most once in a half-wave, as the dimmer estimates it. That's once in a true half-wave too, while the estimate is within 500 us of the true crossings. Only a jump of over 400 us in phase, or a sudden change of frequency, may put more in one, and only until the rhythm is lost.
+1. The switch fires at most once in a half-wave, as the dimmer estimates it. That's once in a true half-wave too, while the estimate is within 500 us of the true crossings. Only a jump of over 400 us in phase, a sudden change of frequency or, rarely, dense noise that keeps the lock through a power cut may put more in one, and only until the rhythm is lost.
 2. The switch never fires while the rhythm is lost. Not firing without mains comes before riding out spikes right beside the crossing, so those over 100 us, and chatter that can't be told from having no mains, can blink the light or keep it off.
 3. A pulse outside the expected window doesn't move the estimate, and never counts against the rhythm.
 4. At a steady frequency, with one share, and with one setup or none, a brighter setting never fires later than a dimmer one. A lamp's needs come first, so the one exception is while the dimmer one's lamp is held above the brighter one's level, by a start, a boost, or a higher floor or bottom.
@@ -36,7 +36,7 @@
 - If an end of the window splits a spike, so that its other half seems to take back the crossing's pulse, the crossing is inferred. That needs this window and the last to show, with no pulse within 200 us of their other end, that the detector's output has changed in between. Otherwise the crossing is silent.
 - An inferred crossing counts as clear, but also as the first of the four silent ones. Straight after a clear or crowded crossing it doesn't move the estimate. Otherwise its error is taken as at least 100 us toward the split spike, so steady chatter can make the firing wander by a few tens of microseconds.
 - Two opposite pulses within 600 us, with no other within 900 us, are a glitch. Locking needs one whole cycle with no false pulses but spikes and glitches. If it had a glitch, or three glitches have come at an even pace in the last second, the next six crossings have to be heard too, with nothing but spikes beside them, and `rhythm()` is `searching` until then. They count toward the 31.
-- The rhythm is also lost if more than about a third of the crossings are silent or crowded. Dense noise with no mains takes about a quarter of a second to lose it, and sometimes over half a second.
+- The rhythm is also lost if more than about a third of the crossings are silent or crowded. A crowded one straight after a silent one counts three times. Dense noise with no mains takes about a fifth of a second to lose it, and sometimes over half a second.
 - It follows a drift of 1 Hz a second. A much faster one loses the rhythm, which is then found again.
 - After the rhythm comes back, the light returns to its setting by itself. A fade runs on in the meantime.
 - A firing whose alarm is late still happens, unless it's within 500 us of the next crossing.

@@ -131,7 +131,7 @@ So a share isn't a limit on power (see below). If the dimmer stays too hot, swit
 
 ## What's proved
 These hold for any pulses, any alarms and any readings of the timer. They share four limits.
-- **The estimate.** Crossings and half-waves are the dimmer's estimate of them. That it's near the true ones is only tested, and isn't so after a jump in phase or a lock onto a glitch. Telling a crossing's pulse from spikes, and measuring how early or late it came, are only tested too.
+- **The estimate.** Crossings and half-waves are the dimmer's estimate of them. That it's near the true ones is only tested, and isn't so after a jump in phase, a lock onto a glitch, or noise that keeps the lock through a power cut. Telling a crossing's pulse from spikes, and measuring how early or late it came, are only tested too.
 - **The lamp.** The rules are about the switch and the level, and not about whether the lamp is lit. Noticing that a lamp is dark, has dropped out or is missing, and that it does count as back in the end, is only tested.
 - **The table.** A higher level never has a later firing time, in half-waves of one length. That each time gives the right brightness is only tested.
 - **A firing that's already planned.** It keeps its time, unless the light is switched off. A half-wave is planned 400 us after its first crossing's pulse is due, and a new level, setup or share counts from the next one to be planned. With a pulse that comes over 400 us before its crossing, that can be a half-wave later than you'd expect.
@@ -182,6 +182,13 @@ These hold for any pulses, any alarms and any readings of the timer. They share 
 - One of the next four half-waves can get two, if the light is brightened just then or the frequency has dropped.
 - After those, the rule holds again, unless something keeps the lock for longer. Noise that passes for crossings can, and so can a new frequency whose crossings drift through the window.
 - Those firings are mistimed too. If the crossings come 1.3 ms early, the lowest setting flashes at full power for five half-waves. A setup's top can't cap a mistimed firing, here or after a lock onto a flip or a glitch.
+
+**A short power cut in dense noise can, rarely, flash the lowest setting or fire twice in a half-wave.** Noise that passes for crossings can keep the lock and steer the estimate away, so that firings are mistimed once the mains is back, until the rhythm is lost. test/noisy_cuts.sh counts that at setting 1 on 60 Hz, for a cut of 22 half-waves in noise that goes on for 30 more. A flash is a firing before 4000 us, where it belongs at 7333.
+
+| Noise in each half-wave | Cuts | With a flash | With two firings in a half-wave |
+|-|-:|-:|-:|
+| 20 stray pulses | 200,000 | 19 | 3 |
+| 20 flips of 300 us | 200,000 | 24 | 1 |
 
 **A floor, a start or a boost can put a dimmer setting ahead of a brighter one.** Each raises a lamp above its setting to keep it lit. The brighter setting fires later only while one of those is higher for the dimmer one than the brighter one's own level, or while the dimmer one's slider has a higher bottom. So the rule always holds for lamps that have the same floor and bottom, and no start or boost. With no setup, it always holds once the brighter one's level is half brightness or more.
 - A boost comes only from a half-wave in which the lamp was dark. It's gone after at most 256 readings in a row of a lit lamp, or 512 with a start level over half brightness, and 100 more if the lamp was missing. Take two lamps that need 0.3 of a half-wave to start and 0.22 to hold, each with a floor of 12046, on 50 Hz. If they're switched on at 1 and at 15000, the first lights later and is let down later. So the brighter one fires later in 50 half-waves, by up to 71 us. While a boost is let down, one dimmer's firing can also get later during a fade up.

@@ -11,6 +11,11 @@ const first_trust = 4
 const full_trust = 32
 const doubt = 2
 
+// What a crowded crossing costs straight after a silent one. Mains with missing pulses seldom has
+// both, and nor does mains with false ones. Noise alone often does, and steers the estimate astray
+// for as long as it keeps the lock.
+const noise_doubt = 6
+
 // The number of silent crossings in a row that the estimate may stand in for.
 const max_silence = 4
 
@@ -155,7 +160,7 @@ fn Track.next(self) -> Track? {
   (silent_for, earned, error) = match verdict {
     :clear(late_by) => (0, 1, late_by)
     :inferred(late_by) => (1, 1, if @silence > 0 { late_by } else { 0 })
-    :unclear => (0, -doubt, 0)
+    :unclear => (0, if @silence > 0 and not @was_heard { -noise_doubt } else { -doubt }, 0)
     :silent => (@silence + 1, -doubt, 0)
   }
 

@@ -68,6 +68,16 @@ test "crowded windows don't steer, and sixteen in a row lose the rhythm" {
   expect tracker.rhythm() == :searching
 }
 
+test "crossings that are silent and crowded by turns lose the rhythm in eight" {
+  var tracker = locked_tracker()
+  for n in 101..=108 {
+    expect tracker.rhythm() == :locked
+    tracker.cross(n, if n % 2 == 1 { [] } else { [true_pulse(n, -300), true_pulse(n)] })
+  }
+
+  expect tracker.rhythm() == :searching
+}
+
 test "a detector that has lost one direction loses the rhythm" {
   var tracker = locked_tracker()
   for n in 101..=170 {

@@ -94,6 +94,12 @@ test "spikes, strays and missing pulses don't cost a single half-wave" {
   expect_steady(bench.run(3000), 120.0)
 }
 
+test "nor do three strays in a half-wave, with pulses missing too" {
+  var bench = running_bench(World {}, each(0..5))
+  bench.world = World { strays: 3.0, miss_chance: 0.02 }
+  expect_steady(bench.run(3000), 200.0)
+}
+
 test "it locks onto the mains, and not onto a neighboring dimmer" {
   for micros in 0..10_000 by 10 {
     var bench = running_bench(World { neighbor: F64(micros) / 10_000.0, jitter: 0 })
