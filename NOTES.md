@@ -1,25 +1,24 @@
 # Notes
 
 ## Open questions about the spec
-- Should a share take a lamp below its floor? The ticket stops the cut at a setup's low level or at 1, and doesn't name the floor. Rule 5 does, so the cut stops at the floor too. With a floor of 32768, the highest there is, no share gives less than that.
-- Should a hot dimmer light a lamp that needs more than half brightness to start, and has no start level? The ticket says that a lamp still lights, but also that an empty socket gets no more than 32768, and the two look the same. So rule 11 goes by the level after the cut, and such a lamp can stay dark at a setting that would light it at a share of 100.
+None.
 
 ## Rules that must always hold
 1. The switch fires at most once in a half-wave, as the dimmer estimates it. That's once in a true half-wave too, while the estimate is within 500 us of the true crossings. Only a jump of over 400 us in phase, a sudden change of frequency or, rarely, dense noise that keeps the lock through a power cut may put more in one, and only until the rhythm is lost.
 2. The switch never fires while the rhythm is lost. Not firing without mains comes before riding out spikes right beside the crossing, so those over 100 us, and chatter that can't be told from having no mains, can blink the light or keep it off.
 3. A pulse outside the expected window doesn't move the estimate, and never counts against the rhythm.
 4. At a steady frequency, with one share, and with one setup or none, a brighter setting never fires later than a dimmer one. A lamp's needs come first, so the one exception is while the dimmer one's lamp is held above the brighter one's level, by a start, a boost, or a higher floor or bottom.
-5. A light that's off stays off, and one that's on is never driven below the lowest level learned for its lamp, whatever the share, unless a setup's top is lower or its learning is off. A new floor counts from the next half-wave, as a new setting does.
+5. A light that's off stays off, and one that's on is never driven below the lowest level learned for its lamp, whatever the share, unless a setup's top is lower or its learning is off. A new floor counts from the next half-wave to be planned, as a new setting does.
 6. An interrupt takes a few operations (at most 250 instructions on x86-64), however slow the fade and whatever the setup or the share, and never crashes or allocates.
 7. Repeating the request for a fade that's under way, with the same target and duration, never changes the light.
 8. A lamp that's being screwed in teaches nothing about its floor, whatever floor is given meanwhile. It counts as missing until it has been lit for 100 half-waves in a row.
 9. Once locked, the dimmer keeps the detector's jitter out of the light, however many pulses have gone missing. A pulse moves the estimated crossing by an eighth of its error.
 10. Noise and glitches alone never make a rhythm, and nor does a supply that's too fast or too slow. The first two of the other rules give the limits of that, which the owner has accepted.
 11. The dimmer never takes a lamp past half brightness unasked. A setup's start level counts as asking. Without one, at a lower setting or share, a lamp that needs more than half to start stays dark, is reported missing and loses its saved floor.
-12. With a setup, the lamp is never given more than the top level, whatever the setting, floor, start or boost. That's by the estimated crossings, as in rule 1. A setup, or its removal, counts from the next half-wave.
+12. With a setup, the lamp is never given more than the top level, whatever the setting, floor, start or boost. That's by the estimated crossings, as in rule 1. A setup, or its removal, counts from the next half-wave to be planned.
 13. A setup has 1 <= low <= top <= 65535, a start level from 0 to top, and a start length from 0 to 250. Any other is refused, and changes nothing. Nor does giving the same setup again. Only the caller changes or removes a setup.
 14. A share is a whole percentage from 10 to 100, and a new dimmer has 100, which cuts nothing. Any other is refused, and changes nothing. Only the caller changes it.
-15. A share never switches the light on or off, and a lower share never gives a higher level. That's for one floor, bottom, start and boost: a lamp that goes out under a cut is boosted and learned like any other, which can hold it above what a higher share gave it.
+15. A share never takes the level to 0 or from 0, though the lamp may stay dark, and a lower share never gives a higher level. That's for one floor, bottom, start and boost: a lamp that goes out under a cut is boosted and learned like any other, which can hold it above what a higher share gave it.
 
 ## Other rules
 - Since a pulse outside the window never counts against the rhythm, the two pulses of a steady glitch can pass by turns for crossings once there's an estimate, and keep the switch firing with no mains. README.md lists the ways to that.
@@ -50,7 +49,9 @@
 - Nothing is learned from a half-wave with a silent or crowded crossing at either end, or whose firing or current sample was over 200 us late.
 - Losing the rhythm ends any boost, and a single dropout from before it is forgotten. So a power cut teaches nothing, unless it's too short to lose the rhythm.
 - With a setup, setting s above 0 asks for the level bottom + (s - 1) x (top - bottom) / 65534, rounded down. The bottom is the higher of low and the floor, but never over the top. It's worked out at each switch-on, and when a setup or a floor is given. In between, a floor that's learned only holds the level up, and one that's forgotten with its lamp stays in the bottom.
-- The level that the setting asks for is multiplied by the share, and rounded down, but not below a setup's low level, or 1 with no setup. `level()` has the cut at once, and firings from the next half-wave. The setting, a fade, a start and the slider's bottom are left alone.
+- The level that the setting asks for is multiplied by the share, and rounded down, but not below a setup's low level, or 1 with no setup. `level()` has the cut at once, and firings from the next half-wave to be planned. The setting, a fade, a start and the slider's bottom are left alone.
+- A share never takes a lamp below its floor. With a floor of 32768, the highest there is, no share gives less than that.
+- With no start level, a boost stops at half brightness, even for a lamp that a cut put out. So a lamp that needs more to start can stay dark, even once the share is back at 100.
 - Starts and boosts aren't cut. A start fires at the higher of the start level and the level after the cut. A boost is let down to the level after the cut, and ends when a setting or a share takes that level as high as the boost.
 - A floor that's learned under a cut is kept when the share goes back up.
 - A switch-on is the brightness leaving 0, whether by a setting or in a fade.

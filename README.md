@@ -107,7 +107,7 @@ fn main() {
 A setup that's out of range fails with `InvalidSetup`, and changes nothing. Nor does giving the same one again, so a radio may repeat it.
 
 ## Turning it down while it's hot
-Call `set_share` with a whole percentage from 10 to 100, and with 100 once the dimmer has cooled. The level that the setting asks for is multiplied by the share, and rounded down. So it's a share of the level, and not of the watts. `level()` has the cut at once, and firings from the next half-wave. The user's slider and any fade carry on as they were.
+Call `set_share` with a whole percentage from 10 to 100, and with 100 once the dimmer has cooled. The level that the setting asks for is multiplied by the share, and rounded down. So it's a share of the level, and not of the watts. `level()` has the cut at once, and firings from the next half-wave to be planned. The user's slider and any fade carry on as they were.
 ```stet
 import home/dimmer/simulator { Bench, World }
 
@@ -124,7 +124,7 @@ fn main() {
 ```
 - A share that's out of range fails with `InvalidShare`, and changes nothing.
 - A new dimmer has 100, and only `set_share` changes that. A share lasts through switching off, a power cut that the board outlives, and a change of setup.
-- The cut stops at a setup's low level, or at 1 with no setup. The lamp's floor still holds the level up.
+- The cut stops at a setup's low level, or at 1 with no setup. It never takes a lamp below its floor.
 - Starts and boosts aren't cut, so a lamp that they can start still lights, and an empty socket is still noticed. Giving a share isn't a switch-on, and doesn't end a start.
 
 So a share isn't a limit on power (see below). If the dimmer stays too hot, switch it off.

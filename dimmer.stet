@@ -212,8 +212,8 @@ pub fn Dimmer.level(self) -> Brightness {
 // The setup that's in force, as it was given.
 pub fn Dimmer.setup(self) -> Setup? { try @output.slider.setup }
 
-// Fits the dimmer to a lamp from the next half-wave on. It ends any start or boost, unless it's the
-// setup that's already in force.
+// Fits the dimmer to a lamp from the next half-wave to be planned. It ends any start or boost,
+// unless it's the setup that's already in force.
 pub fn Dimmer.set_setup(edit self, new_setup: Setup) fails InvalidSetup {
   claim succeeds
     == (1 <= new_setup.low <= new_setup.top <= 65_535
@@ -230,8 +230,8 @@ pub fn Dimmer.set_setup(edit self, new_setup: Setup) fails InvalidSetup {
   @change_setup(Trims.of(new_setup) else fail InvalidSetup {})
 }
 
-// Goes back to having no setup from the next half-wave on, and ends any start or boost if it had
-// one.
+// Goes back to having no setup from the next half-wave to be planned, and ends any start or boost
+// if it had one.
 pub fn Dimmer.remove_setup(edit self) {
   claim @setup() is none and @brightness() == old @brightness()
   claim if old @setup() is none {
@@ -254,9 +254,9 @@ fn Dimmer.change_setup(edit self, trims: Trims?) {
 // The percentage of its level that the setting is given.
 pub fn Dimmer.share(self) -> Share { @output.share }
 
-// Cuts the level to this percentage from the next half-wave on, but not below a setup's low level
-// or the lamp's floor. The setting and any fade carry on as they were, and starts and boosts aren't
-// cut.
+// Cuts the level to this percentage from the next half-wave to be planned, but not below a setup's
+// low level or the lamp's floor. The setting and any fade carry on as they were, and starts and
+// boosts aren't cut.
 pub fn Dimmer.set_share(edit self, percent: Int) fails InvalidShare {
   claim succeeds == (10 <= percent <= 100)
   claim if fails or old @share() == percent {
