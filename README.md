@@ -63,11 +63,17 @@ Calls on one Dimmer mustn't overlap, so give both interrupts one priority, and m
 | `fade_to(b, ms)` | Fades there from the present brightness. Asking again for the fade that's under way, with the same `b` and `ms`, leaves it on its course. |
 | `poll()` | Moves a fade on, and learns from the lamp. Call it at least once in a half-wave. |
 | `rhythm()` | Is `searching`, `settling` or `locked`. Locking takes 31 clean crossings. |
-| `floor()`, `set_floor(f)` | Save and restore the lowest level that the lamp holds. For a new lamp, set 0. |
+| `floor()`, `set_floor(f)` | Save and restore the lowest level that the lamp holds. For a new lamp, set 0. Check a saved one's range first (see below). |
 | `is_lamp_missing()` | Says that no current flows, even at the boost's limit. That's half brightness, unless a setup has a higher start level or a lower top. A start's half-waves don't count. |
 | `set_setup(s)`, `setup()`, `remove_setup()` | Give, read back and remove an installer's setup (see below). |
 | `set_share(p)`, `share()` | Cut the level to `p` percent, from 10 to 100, and read that back (see below). |
 | `brightness()`, `level()` | The setting, and the level that it now gives after any cut, leaving out any start or boost. |
+
+Take care over these.
+- **A lost alarm stops the dimmer.** Each alarm asks for the next, so after one that never comes, nothing fires again, and `rhythm()` can still say `locked`. Neither switching off and on nor a cut in the mains restarts it. A call of `on_alarm` that comes too soon does no harm, so a watchdog may make one.
+- **A saved floor has to be checked against its range,** which is 0 to 32768. `set_floor` panics on any other number, such as the 65535 of blank storage. Write `set_floor(Floor.of(saved) else 0)`.
+- **A current sensor that errs walks the floor up.** A lit lamp that reads as dark looks like a dropout, and the floor doesn't fall again by itself. With one wrong reading in 10,000, a filament's floor can reach half brightness in a day. Filter the sensor, or turn learning off.
+- **A slow fade lags if it's sent again and again with the time that's left.** Each such request starts afresh from the whole step that the fade has reached. A fade from 0 to 10000 over 30 minutes, sent ten times a second, is still off after 10 minutes, though it ends on time. Send it once, or repeat the first duration.
 
 A half-wave takes one pulse and three alarms. On x86-64, neither handler has a loop or a division, and no path through one is over 250 instructions, apart from the Board's own. Fades are worked out in `poll`, so that holds during a fade too. test/short_interrupts.py checks it on the machine code, and prints each handler's longest path. For times on your own machine, build and run bench/main.stet, which has given 20 to 60 ns for all of a half-wave's calls.
 
@@ -213,6 +219,8 @@ Nothing is inferred from two windows of spikes alone. But half of a spike can st
 - But if a flip is 900 us wide or more, and one end is within 600 us of a crossing's pulse, those two pulses are just like a glitch. With one in every half-wave, the dimmer locks onto the flip's far end, and fires that much early or late. The lowest setting can then give full power, for as long as the lock lasts, since a late firing lands at the beginning of the next half-wave.
 - If stray pulses go on until the power comes back, a guess that they've made can settle on the glitch. With one stray in a half-wave, that happened after about one power cut in 25,000.
 - With a detector at its very limit of 600 us from the mean, jitter can make a lock a little late, with or without glitches.
+
+**A steady lone false pulse can keep the light off after a power cut.** A board gets one if a neighbor's spike is so short that its two edges make one interrupt. A lock that's already made doesn't mind it outside the window. But a search needs a whole cycle without one, so with one in every half-wave, or every second one, the rhythm isn't found again.
 
 **A steady glitch can pass for mains that isn't there.** Once there's an estimate, a glitch's first and second pulses can be taken by turns for the crossings of a lopsided detector, and the switch goes on firing. Glitches alone never make that estimate. But with a glitch every half-wave and no mains:
 - A lock can outlast the power cut, if the glitch's pulses come just where the crossings' were.

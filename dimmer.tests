@@ -350,3 +350,25 @@ fn firings_for_new_lamp(keeps_clearing_floor: Bool) -> List<Int> {
 test "clearing the floor after every poll, while the lamp is missing, moves no firing" {
   expect firings_for_new_lamp(true) == firings_for_new_lamp(false)
 }
+
+// README.md warns of these two.
+test "a lost alarm stops the dimmer, until `on_alarm` is called" {
+  var dimmer = locked_dimmer(32_768)
+  Board.alarm = none
+  for n in 101..=200 { dimmer.cross(n) }
+  expect Board.firings == [] and dimmer.rhythm() == :locked
+
+  dimmer.on_alarm()
+  for n in 201..=250 { dimmer.cross(n) }
+  expect Board.firings.last() == 2_496_081
+}
+
+test "a slow fade lags if it's sent again and again with the time that's left" {
+  var dimmer = Dimmer.new(200)
+  for ms in 0..1_800_000 by 100 {
+    dimmer.fade_at(ms, 10_000, u32(1_800_000 - ms))
+    if ms == 600_000 { expect dimmer.poll_at(ms) == 0 }
+  }
+
+  expect dimmer.poll_at(1_800_000) == 10_000
+}

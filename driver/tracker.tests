@@ -124,3 +124,15 @@ test "started in the middle of a glitch, it still locks by the 45th crossing" {
     expect tracker.rhythm() == :locked and tracker.half_wave()?.start == 450_000
   }
 }
+
+// README.md gives this as a limit.
+test "a steady lone false pulse doesn't lose the rhythm, but keeps it from being found again" {
+  (every, edge) = (each(1, 2), each(Edge.all))
+  var tracker = locked_tracker()
+  for n in 101..=1000 {
+    if not (200 <= n < 210) { tracker.hear(true_pulse(n)) }
+    _ = tracker.close_window(n * 10_000 + 1000)
+    if n % every == 0 { tracker.hear(Pulse { edge, at: n * 10_000 + 4000 }) }
+    expect (tracker.rhythm() == :locked) == (n < 204)
+  }
+}
