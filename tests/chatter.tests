@@ -1,66 +1,44 @@
 // Runs the whole dimmer on exact 50 Hz mains, with a detector that chatters at the crossings.
-import dimmer { Board, Dimmer, Edge, Micros }
+import dimmer { Edge }
+import ./rig { Rig }
 
-type Registers {
-  time: Micros = 0,
-  alarm: Int? = none,
-  firings: List<Int> = [],
-  is_lit: Bool = true,
-}
+// A rig, with the next crossing and the direction of the detector's last pulse.
+type Mains { rig: Rig, crossing: Int, edge: Edge }
 
-Registers is Board {
-  fn now(self) -> Micros { @time }
-  fn set_alarm(edit self, at: Int) { @alarm = at }
-  fn fire(edit self) { @firings.push(@time) }
-  fn has_current(self) -> Bool { @is_lit }
-}
-
-type Rig { dimmer: Dimmer, board: Registers, crossing: Int, edge: Edge }
-
-// A dimmer at half brightness, which belongs 6081 us into each half-wave.
-fn Rig.new() -> Rig {
-  var dimmer = Dimmer.new(200)
-  dimmer.set_brightness(32_768)
-  Rig { dimmer, board: Registers {}, crossing: 10_000, edge: :falling }
-}
-
-fn Rig.locked() -> Rig {
+// The dimmer is at half brightness, which belongs 6081 us into each half-wave.
+fn Mains.new() -> Mains {
   var rig = Rig.new()
-  _ = rig.run(100, [0])
-  rig
+  rig.dimmer.set_brightness(32_768)
+  Mains { rig, crossing: 10_000, edge: :falling }
+}
+
+fn Mains.locked() -> Mains {
+  var mains = Mains.new()
+  _ = mains.run(100, [0])
+  mains
 }
 
 // Runs half-waves in which the detector's output changes at these times, counted from when the
 // crossing's pulse is due. Returns the firings in each.
-fn Rig.run(edit self, count: Size, pulses: [Int]) -> List<List<Int>> {
+fn Mains.run(edit self, count: Size, pulses: [Int]) -> List<List<Int>> {
   List.filled_by(count, _ => @run_half_wave(pulses))
 }
 
-fn Rig.run_half_wave(edit self, pulses: [Int]) -> List<Int> {
+fn Mains.run_half_wave(edit self, pulses: [Int]) -> List<Int> {
   for offset in pulses {
-    @run_until(@crossing + 200 + offset)
+    @rig.run_until(@crossing + 200 + offset)
     @edge = @edge.opposite()
-    with Board = edit @board { @dimmer.on_pulse(@edge) }
+    @rig.pulse(@edge)
   }
 
   for offset in 1500..10_000 by 2000 {
-    @run_until(max(@crossing + offset, @board.time))
-    with Board = edit @board { @dimmer.poll() }
+    @rig.run_until(max(@crossing + offset, @rig.board.time))
+    @rig.poll()
   }
 
-  firings = replace(edit @board.firings, []).map(at => at - @crossing)
+  firings = replace(edit @rig.board.firings, []).map(at => at - @crossing)
   @crossing += 10_000
   firings
-}
-
-fn Rig.run_until(edit self, time: Micros) {
-  while @board.alarm is some(at) and at <= time {
-    @board.time = max(at, @board.time)
-    @board.alarm = none
-    with Board = edit @board { @dimmer.on_alarm() }
-  }
-
-  @board.time = time
 }
 
 fn expect_steady(half_waves: [List<Int>], tolerance: Int) {
@@ -74,22 +52,22 @@ const two_spikes: List<Int> = [0, 180, 210, 380, 410]
 
 test "a new dimmer locks through chatter, and fires on time" {
   pulses = each(three_spikes, two_spikes)
-  var rig = Rig.new()
-  _ = rig.run(50, pulses)
-  expect rig.dimmer.rhythm() == :locked
-  expect_steady(rig.run(1000, pulses), 50)
+  var mains = Mains.new()
+  _ = mains.run(50, pulses)
+  expect mains.rig.dimmer.rhythm() == :locked
+  expect_steady(mains.run(1000, pulses), 50)
 }
 
 test "a dimmer that's locked misses no half-wave when chatter begins" {
-  var rig = Rig.locked()
-  expect_steady(rig.run(1000, each(three_spikes, two_spikes)), 50)
+  var mains = Mains.locked()
+  expect_steady(mains.run(1000, each(three_spikes, two_spikes)), 50)
 }
 
 test "the lamp is still watched through chatter" {
-  var rig = Rig.locked()
-  rig.board.is_lit = false
-  _ = rig.run(110, three_spikes)
-  expect rig.dimmer.is_lamp_missing()
+  var mains = Mains.locked()
+  mains.rig.board.is_lit = false
+  _ = mains.run(110, three_spikes)
+  expect mains.rig.dimmer.is_lamp_missing()
 }
 
 type Gap = Int where 1 <= it <= 200
@@ -117,14 +95,14 @@ fn chatter_of(spikes: [(Gap, Width)], length: Int) -> List<Int> {
 
 fn mirrored(pulses: [Int]) -> List<Int> { pulses.reversed().map(at => -at) }
 
-fn Rig.run_by_turns(edit self, count: Size, rising: [Int], falling: [Int]) -> List<List<Int>> {
+fn Mains.run_by_turns(edit self, count: Size, rising: [Int], falling: [Int]) -> List<List<Int>> {
   List.filled_by(count, n => @run_half_wave(if n % 2 == 0 { rising } else { falling }))
 }
 
 // Any pulse of the chatter may be taken for the crossing, and the loop can overshoot that by half.
 fn expect_no_half_wave_lost(rising: [Int], falling: [Int]) {
   tolerance = ((rising + falling).map(at => at.abs()).max() else 0) * 3 / 2
-  var fresh = Rig.new(), locked = Rig.locked()
+  var fresh = Mains.new(), locked = Mains.locked()
   expect_steady(fresh.run_by_turns(250, rising, falling)[50..], tolerance)
   expect_steady(locked.run_by_turns(250, rising, falling), tolerance)
 }
@@ -163,8 +141,8 @@ test "a new dimmer locks through chatter of up to 400 us that differs with the d
   is_mirrored: Bool,
 ) {
   other = chatter_of(falling, 400)
-  var rig = Rig.new()
-  half_waves = rig.run_by_turns(
+  var mains = Mains.new()
+  half_waves = mains.run_by_turns(
     250,
     chatter_of(rising, 400),
     if is_mirrored { mirrored(other) } else { other },
@@ -176,8 +154,8 @@ test "a new dimmer locks through chatter of up to 400 us that differs with the d
 test "chatter keeps the light off if it's split by both ends of the window, at once or by turns" {
   long: List<Int> = [-410, -310, -205, -105, 0, 105, 205, 310, 410]
   (rising, falling) = each((long, long), (three_spikes, mirrored(two_spikes)))
-  var rig = Rig.locked()
-  expect rig.run_by_turns(200, rising, falling)[6..].all(firings => firings.is_empty())
+  var mains = Mains.locked()
+  expect mains.run_by_turns(200, rising, falling)[6..].all(firings => firings.is_empty())
 }
 
 // A spike that's only half in the window leaves a lone pulse, which passes for a crossing.
@@ -186,12 +164,12 @@ fn is_split_by_window(pulses: [Int]) -> Bool {
 }
 
 test "with no mains, whole spikes anywhere in the window don't put off the dark" (spikes: Spikes) {
-  locked = Rig.locked()
+  locked = Mains.locked()
   for from in -2000..400 by 25 {
     pulses = pulses_of(spikes, from)
     if is_split_by_window(pulses) { continue }
-    var rig = copy locked
-    half_waves = rig.run(20, pulses)
+    var mains = copy locked
+    half_waves = mains.run(20, pulses)
     expect_steady(half_waves[..4], 0)
     expect half_waves[4..].all(firings => firings.is_empty())
   }
@@ -200,9 +178,9 @@ test "with no mains, whole spikes anywhere in the window don't put off the dark"
 // In every second half-wave, the window hears just what it did with the mains.
 test "chatter that outlasts the mains doesn't put off the dark" {
   pulses = each(three_spikes, two_spikes)
-  var rig = Rig.locked()
-  _ = rig.run(each(0, 50, 51), pulses)
-  expect rig.run(200, pulses.first_items(pulses.size - 1))[4..].all(firings => firings.is_empty())
+  var mains = Mains.locked()
+  _ = mains.run(each(0, 50, 51), pulses)
+  expect mains.run(200, pulses.first_items(pulses.size - 1))[4..].all(firings => firings.is_empty())
 }
 
 // The window hears just what it would of chatter, until it has moved.
@@ -211,10 +189,10 @@ test "after a jump in phase, it doesn't stay on a neighbor's spikes that are whe
 ) {
   ringing = pulses_of(spikes).map(at => at - spikes[0].0)
   short = ringing[..ringing.count(at => at < 400) / 2 * 2]
-  locked = Rig.locked()
+  locked = Mains.locked()
   for from in -800..400 by 50 {
-    var rig = copy locked
-    half_waves = rig.run(120, short.map(at => from + at) + [2000])
+    var mains = copy locked
+    half_waves = mains.run(120, short.map(at => from + at) + [2000])
     expect half_waves[100..].all(firings => firings == [8081])
   }
 }
