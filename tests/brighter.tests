@@ -1,10 +1,9 @@
 // Compares the real firings of two dimmers on the same mains, one set brighter than the other.
 import dimmer { Brightness, Floor, Share, full_brightness }
-import ../simulator { Bench, HalfWave, Lamp, World }
+import ../simulator { Bench, HalfWave, World }
+import ./helpers { bench_at, lamp_needing, led }
 
-const led = Lamp { to_start: 0.3, to_hold: 0.22 }
-
-// What a dimmer learns of that lamp at 50 Hz.
+// What a dimmer learns of `led` at 50 Hz.
 const led_floor = 12_046
 
 type Twins { dim: Bench, bright: Bench }
@@ -95,11 +94,7 @@ test "with any lamp, only a boost or a higher floor puts the dimmer setting ahea
   hertz: Hertz,
   seed: u8,
 ) {
-  lamp = Lamp {
-    to_start: F64(max(needs.0, needs.1)) / 100.0,
-    to_hold: F64(min(needs.0, needs.1)) / 100.0,
-  }
-
+  lamp = lamp_needing(needs.0, needs.1)
   var twins = Twins.new(World { hertz: F64(hertz), lamp }, floor, seed)
   twins.fade_to(1, 15_000)
 
@@ -141,9 +136,7 @@ test "a floor is ahead of a brighter setting that just holds, on a dimmer that h
 }
 
 test "in one dimmer's fade, a learned lamp's firing only moves the way of the setting" {
-  var bench = Bench.new(World { lamp: led, jitter: 0 })
-  bench.dimmer.set_brightness(1)
-  _ = bench.run(500)
+  var bench = bench_at(1, World { lamp: led, jitter: 0 }, warm_up: 500)
 
   duration_ms = each(50, 3000)
   for (target, direction) in [(full_brightness, -1.0), (1, 1.0)] {

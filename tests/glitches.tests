@@ -1,11 +1,6 @@
 // Runs the whole dimmer with a neighbor that flips the detector's output for longer than a spike.
 import ../simulator { Bench, HalfWave, World }
-
-fn bench_at_30_000(take world: World, seed: Int = 0) -> Bench {
-  var bench = Bench.new(world, seed: seed)
-  bench.dimmer.set_brightness(30_000)
-  bench
-}
+import ./helpers { bench_at }
 
 // The same world, with a glitch that begins this many microseconds after every crossing.
 fn with_glitch(world: World, begins: Int, width: Size) -> World {
@@ -39,7 +34,7 @@ test "it locks within half a second, with a glitch after every crossing" {
   )
 
   world = World { hertz }
-  var bench = bench_at_30_000(with_glitch(world, begins, width)), calm = bench_at_30_000(world)
+  var bench = bench_at(30_000, with_glitch(world, begins, width)), calm = bench_at(30_000, world)
   _ = bench.run(half_a_second(world))
   _ = calm.run(half_a_second(world))
   expect bench.dimmer.rhythm() == :locked
@@ -47,7 +42,7 @@ test "it locks within half a second, with a glitch after every crossing" {
 }
 
 test "the light comes back after a power cut, with a glitch after every crossing" {
-  var bench = bench_at_30_000(World {})
+  var bench = bench_at(30_000, World {})
   _ = bench.run(100)
   glitchy = with_glitch(World {}, 4000, 300)
   bench.world = glitchy
@@ -63,20 +58,20 @@ test "the light comes back after a power cut, with a glitch after every crossing
 }
 
 test "glitches alone never start it" {
-  var bench = bench_at_30_000(with_glitch(World { has_power: false }, 4000, each(300, 600)))
+  var bench = bench_at(30_000, with_glitch(World { has_power: false }, 4000, each(300, 600)))
   expect_never_locks(edit bench, 6000)
 }
 
 // A stray can cancel one pulse of a glitch, and leave the other looking like a crossing.
 test "a neighbor's glitch and stray pulses never start it in a power cut" {
   world = with_glitch(World { has_power: false, strays: 1.0, poll_interval: 1_000_000 }, 4000, 600)
-  var bench = bench_at_30_000(world, each(0..10))
+  var bench = bench_at(30_000, world, each(0..10))
   expect_never_locks(edit bench, 6000)
 }
 
 test "a supply that's too fast never starts it, with or without glitches" {
   world = World { hertz: each(100.0, 150.0, 400.0), neighbor: each(none, 0.5) }
-  var bench = bench_at_30_000(World { ..world, spike_width: each(300, 600) })
+  var bench = bench_at(30_000, World { ..world, spike_width: each(300, 600) })
   expect_never_locks(edit bench, 120 * half_a_second(world))
 }
 
@@ -113,7 +108,7 @@ fn run_pattern(edit bench: Bench, pattern: [Glitch?], from: Size, to: Size) -> L
 }
 
 fn expect_locks_through(pattern: [Glitch?], world: World, seed: Int = 0) {
-  var bench = bench_at_30_000(world, seed), calm = bench_at_30_000(world, seed)
+  var bench = bench_at(30_000, world, seed), calm = bench_at(30_000, world, seed)
   lock_by = half_a_second(world)
   _ = run_pattern(edit bench, pattern, 0, lock_by)
   _ = calm.run(lock_by)
@@ -149,7 +144,7 @@ type NoiseRate = Int where 0 <= it <= 6
 type CutLength = Int where 80 <= it <= 200
 
 fn expect_back_after(cut: World, length: Size, pattern: [Glitch?], seed: Int) {
-  var bench = bench_at_30_000(World {}, seed)
+  var bench = bench_at(30_000, World {}, seed)
   before = bench.run(100)[70..]
   bench.world = cut
   _ = bench.run(length)
@@ -207,18 +202,18 @@ test "with no mains, no steady glitch and no mix of noise makes a rhythm" (
     poll_interval: 1_000_000,
   }
 
-  var bench = bench_at_30_000(with_glitch(world, 4000, width), seed)
+  var bench = bench_at(30_000, with_glitch(world, 4000, width), seed)
   expect_never_locks(edit bench, 6000)
 }
 
 test "a glitch and the leftovers of two more don't make a guess as a search begins" {
   world = World { has_power: false, strays: 1.0, spikes: 0.3, poll_interval: 1_000_000 }
-  var bench = bench_at_30_000(with_glitch(world, 4000, 589), 245)
+  var bench = bench_at(30_000, with_glitch(world, 4000, 589), 245)
   expect_never_locks(edit bench, 100)
 }
 
 test "glitches don't delay the lock" {
-  var bench = bench_at_30_000(with_glitch(World {}, 4000, 300)), calm = bench_at_30_000(World {})
+  var bench = bench_at(30_000, with_glitch(World {}, 4000, 300)), calm = bench_at(30_000, World {})
   expect bench.run(50).map(wave => wave.is_lit) == calm.run(50).map(wave => wave.is_lit)
 }
 
@@ -226,7 +221,7 @@ test "glitches don't delay the lock" {
 test "it locks with a wide flip right beside every third crossing" {
   (begins, width) = each((500, 1200), (8400, 1200), (500, 2000), (7600, 2000))
   start = each(0..6)
-  var bench = bench_at_30_000(World {}), calm = bench_at_30_000(World {})
+  var bench = bench_at(30_000, World {}), calm = bench_at(30_000, World {})
   half_waves = List.filled_by(200, n => {
     bench.world = if (n + start) % 3 == 0 { with_glitch(World {}, begins, width) } else { World {} }
     bench.run(1)[0]
@@ -249,20 +244,19 @@ test "a flip in every half-wave keeps the light off if it's too wide or too near
     (9002, 300, false),
   )
 
-  var bench = bench_at_30_000(with_glitch(world, begins, width))
+  var bench = bench_at(30_000, with_glitch(world, begins, width))
   expect bench.run(300).any(wave => wave.is_lit) == locks
 }
 
 test "the far end of a wide flip right beside every crossing is taken for the crossing" {
   world = World { rising_delay: 200, falling_delay: 200, jitter: 0 }
-  var bench = bench_at_30_000(with_glitch(world, 500, 1000)), calm = bench_at_30_000(world)
+  var bench = bench_at(30_000, with_glitch(world, 500, 1000)), calm = bench_at(30_000, world)
   expect (bench.run(100)[99].firings[0] - calm.run(100)[99].firings[0]).round() == 1300.0
 }
 
 test "locked onto the far end of a wide flip, the lowest setting can give full power" {
   world = World { rising_delay: 200, falling_delay: 200, jitter: 0 }
-  var bench = Bench.new(with_glitch(world, 500, 1000))
-  bench.dimmer.set_brightness(1)
+  var bench = bench_at(1, with_glitch(world, 500, 1000))
   expect bench.run(300)[100..].all(wave => wave.firings[0].round() == 100.0)
 }
 
@@ -272,7 +266,7 @@ test "a fast supply is never taken for crossings with glitches between them" {
   jitter = each(0, 20)
   for hundredths in -100..=100 by 2 {
     hertz = 500_000.0 / (gap + F64(hundredths) / 100.0)
-    var bench = bench_at_30_000(World { hertz, rising_delay: 200, falling_delay: 200, jitter })
+    var bench = bench_at(30_000, World { hertz, rising_delay: 200, falling_delay: 200, jitter })
     expect_never_locks(edit bench, 1000)
   }
 }

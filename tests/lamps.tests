@@ -1,15 +1,7 @@
 // Runs the whole dimmer with simulated lamps, and judges it by whether they stay lit.
 import dimmer { Brightness, Floor, full_brightness }
 import ../simulator { Bench, HalfWave, Lamp, World }
-import ./levels { even, expect_at, locked_bench }
-
-const led = Lamp { to_start: 0.3, to_hold: 0.22 }
-
-fn bench_at_lowest_setting(take world: World, seed: Int = 0) -> Bench {
-  var bench = Bench.new(world, seed: seed)
-  bench.dimmer.set_brightness(1)
-  bench
-}
+import ./helpers { bench_at, even, expect_at, lamp_needing, led, locked_bench }
 
 fn dropouts(half_waves: [HalfWave]) -> Int {
   var count = 0
@@ -30,15 +22,14 @@ fn expect_just_held(half_waves: [HalfWave], lamp: Lamp) {
 test "it finds the lowest level that each lamp can hold, at the cost of two blinks" {
   to_hold = each(0.13, 0.18, 0.25, 0.33)
   lamp = Lamp { to_start: to_hold + each(0.0, 0.05), to_hold }
-  var bench = bench_at_lowest_setting(World { hertz: each(50.0, 60.0), lamp })
+  var bench = bench_at(1, World { hertz: each(50.0, 60.0), lamp })
   expect dropouts(bench.run(500)) == 2
   expect_just_held(bench.run(2000), lamp)
 }
 
 test "a lamp that drops out in a quick fade doesn't flash for one half-wave as it's relit" {
-  var bench = Bench.new(World { lamp: Lamp { to_start: 0.31, to_hold: 0.3 } })
-  bench.dimmer.set_brightness(full_brightness)
-  _ = bench.run(200)
+  var bench =
+    bench_at(full_brightness, World { lamp: Lamp { to_start: 0.31, to_hold: 0.3 } }, warm_up: 200)
   bench.fade_to(1, 100)
   waves = bench.run(200)
   for n in 2..waves.size {
@@ -55,27 +46,27 @@ test "it learns through noise, late alarms and a slow main loop" {
     poll_interval: each(2000, 35_000),
   }
 
-  var bench = bench_at_lowest_setting(world, each(0..5))
+  var bench = bench_at(1, world, each(0..5))
   _ = bench.run(2000)
   expect_just_held(bench.run(2000), led)
 }
 
 test "a filament keeps the whole range" {
-  var bench = bench_at_lowest_setting(World {})
+  var bench = bench_at(1, World {})
   expect_just_held(bench.run(1000)[40..], Lamp { to_hold: 0.12 })
   expect bench.dimmer.floor() == 0
 }
 
 test "a current that takes up to 200 us to show isn't taken for a dark lamp" {
   (current_delay, is_seen) = each((0, true), (200, true), (201, false))
-  var bench = bench_at_lowest_setting(World { current_delay, lamp: led })
+  var bench = bench_at(1, World { current_delay, lamp: led })
   _ = bench.run(500)
   expect bench.dimmer.is_lamp_missing() != is_seen
   if is_seen { expect_just_held(bench.run(100), led) }
 }
 
 test "a learned lamp fades down, and starts from off, without a blink" {
-  var bench = bench_at_lowest_setting(World { lamp: led })
+  var bench = bench_at(1, World { lamp: led })
   _ = bench.run(500)
   bench.dimmer.set_brightness(full_brightness)
   bench.fade_to(1, 3000)
@@ -115,28 +106,24 @@ test "however long a lamp is used between fade-outs, it soon stops flashing in t
   stay: Stay,
   fade_ms: SlowFadeMs,
 ) {
-  lamp = Lamp {
-    to_start: F64(max(needs.0, needs.1)) / 100.0,
-    to_hold: F64(min(needs.0, needs.1)) / 100.0,
-  }
-
+  lamp = lamp_needing(needs.0, needs.1)
   var bench = Bench.new(World { lamp })
   flashes = List.filled_by(4, _ => evening(edit bench, setting, stay, fade_ms))
   expect flashes[2..] == [0, 0]
 }
 
 test "a floor that was saved spares the next start its blinks" {
-  var first = bench_at_lowest_setting(World { lamp: led })
+  var first = bench_at(1, World { lamp: led })
   _ = first.run(500)
 
-  var second = bench_at_lowest_setting(World { lamp: led })
+  var second = bench_at(1, World { lamp: led })
   second.dimmer.set_floor(first.dimmer.floor())
   expect dropouts(second.run(500)) == 0
   expect_just_held(second.run(100), led)
 }
 
 test "clearing the floor gives a lamp that was changed in the dark its whole range" {
-  var bench = bench_at_lowest_setting(World { lamp: led })
+  var bench = bench_at(1, World { lamp: led })
   _ = bench.run(500)
   bench.dimmer.set_brightness(0)
   bench.world.lamp = Lamp {}
@@ -149,7 +136,7 @@ test "clearing the floor gives a lamp that was changed in the dark its whole ran
 }
 
 test "a floor that's too high can be lowered with the light on, and is learned again if too low" {
-  var bench = bench_at_lowest_setting(World { lamp: led })
+  var bench = bench_at(1, World { lamp: led })
   bench.dimmer.set_floor(30_000)
   _ = bench.run(100)
   bench.dimmer.set_floor(each(0, 5000, 12_046))
@@ -159,7 +146,7 @@ test "a floor that's too high can be lowered with the light on, and is learned a
 
 test "power cuts aren't blamed on the lamp" {
   length = each(1, 2, 3, 4, 5, 50)
-  var bench = bench_at_lowest_setting(World { lamp: each(led, Lamp {}) })
+  var bench = bench_at(1, World { lamp: each(led, Lamp {}) })
   _ = bench.run(500)
   floor = bench.dimmer.floor()
   for _ in 0..5 {
@@ -182,9 +169,7 @@ fn noisy_power_cut(edit bench: Bench, length: Size, strays: F64, spikes: F64) ->
 }
 
 test "two power cuts with a chattering detector don't raise a filament's floor" {
-  var bench = Bench.new(World {}, seed: each(0..20))
-  bench.dimmer.set_brightness(10_000)
-  _ = bench.run(100)
+  var bench = bench_at(10_000, World {}, each(0..20), warm_up: 100)
   for _ in 0..2 { _ = noisy_power_cut(edit bench, 100, 50.0, 0.0) }
   expect bench.dimmer.floor() == 0
 }
@@ -211,16 +196,14 @@ test "after power cuts with any noise, the floor and the light are as they were"
 }
 
 test "late alarms aren't blamed on the lamp" {
-  var bench = Bench.new(World { lamp: led })
-  bench.dimmer.set_brightness(20_000)
-  _ = bench.run(200)
+  var bench = bench_at(20_000, World { lamp: led }, warm_up: 200)
   bench.world.alarm_latency = 4000
   _ = bench.run(3000)
   expect bench.dimmer.floor() == 0
 }
 
 test "a lamp that's changed with the light on gets a floor of its own" {
-  var bench = bench_at_lowest_setting(World { lamp: led })
+  var bench = bench_at(1, World { lamp: led })
   _ = bench.run(500)
   bench.world.lamp = none
   _ = bench.run(200)
@@ -234,9 +217,7 @@ test "a lamp that's changed with the light on gets a floor of its own" {
 }
 
 test "a lamp that makes and breaks contact as it's screwed in gets no floor" {
-  var bench = Bench.new(World { lamp: none })
-  bench.dimmer.set_brightness(20_000)
-  _ = bench.run(300)
+  var bench = bench_at(20_000, World { lamp: none }, warm_up: 300)
   expect bench.dimmer.is_lamp_missing()
 
   bench.dimmer.set_brightness(0)

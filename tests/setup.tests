@@ -1,8 +1,8 @@
 // Runs the whole dimmer with an installer's setup, and judges it by when the switch fires.
 import dimmer { Brightness, InvalidSetup, Setup, full_brightness }
 import ../simulator { Bench, HalfWave, Lamp, World }
-import ./levels {
-  clean, expect_at, expect_levels, expect_never_above, first_firing, fitted, locked_bench,
+import ./helpers {
+  bench_at, clean, expect_at, expect_levels, expect_never_above, first_firing, fitted, locked_bench,
   lose_contact, stubborn, trimmed,
 }
 
@@ -174,9 +174,7 @@ test "a lamp gets its start at switch-on and after a power cut, however seldom i
 }
 
 test "a setup that's given before the lock, with the light on, has its start" {
-  var bench = Bench.new(stubborn)
-  bench.dimmer.set_brightness(1)
-  _ = bench.run(each(0, 20, 29))
+  var bench = bench_at(1, stubborn, warm_up: each(0, 20, 29))
   bench.dimmer.set_setup(fitted)
   expect_start(edit bench, first_firing(edit bench))
 }

@@ -1,8 +1,8 @@
 // Runs the whole dimmer with a share, and judges it by when the switch fires.
 import dimmer { InvalidShare, Setup }
-import ../simulator { Bench, HalfWave, Lamp, World }
-import ./levels {
-  clean, expect_at, expect_levels, expect_never_above, first_firing, fitted, locked_bench,
+import ../simulator { Bench, HalfWave, World }
+import ./helpers {
+  clean, expect_at, expect_levels, expect_never_above, first_firing, fitted, led, locked_bench,
   lose_contact, stubborn, trimmed,
 }
 
@@ -115,10 +115,8 @@ test "a boost isn't cut, and is let down to the level after the cut" {
   expect_at(bench.run(10), 24_000)
 }
 
-const led = World { ..clean, lamp: Lamp { to_start: 0.3, to_hold: 0.22 } }
-
 test "a lamp that goes out under a cut is relit and learned, and the floor outlasts the cut" {
-  var bench = locked_bench(Setup {}, led)
+  var bench = locked_bench(Setup {}, World { ..clean, lamp: led })
   bench.dimmer.set_brightness(60_000)
   _ = bench.run(10)
   bench.dimmer.set_share(10)
@@ -134,7 +132,7 @@ test "a lamp that goes out under a cut is relit and learned, and the floor outla
 
 // README.md gives these two as limits.
 test "a floor that's learned under a cut can be above the level from before it" {
-  var bench = locked_bench(none, led)
+  var bench = locked_bench(none, World { ..clean, lamp: led })
   bench.dimmer.set_brightness(30_000)
   _ = bench.run(10)
   bench.dimmer.set_brightness(11_500)

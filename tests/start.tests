@@ -1,7 +1,7 @@
 // Runs the whole dimmer with a lamp that's slow to strike, which is what a start is for.
 import dimmer { Setup }
 import ../simulator { Bench, HalfWave, Lamp, World }
-import ./levels { even, expect_at, fitted, locked_bench, stubborn }
+import ./helpers { even, expect_at, fitted, locked_bench, stubborn }
 
 // A dimmer with a floor of 10_000 that has just been switched on at 1, with no lamp.
 fn switched_on(start_length: Int) -> Bench {

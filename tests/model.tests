@@ -1,8 +1,9 @@
-// Compares the whole dimmer, one half-wave at a time, with a plain model of the rules for a setup
-// and a share.
+// Compares the whole dimmer, one half-wave at a time, with a plain model of the rules for its
+// level: the setting, a setup, a share, starts, boosts, floors and a missing lamp.
 import dimmer { Brightness, Floor, Setup, Share }
 import ../driver/curve { phase_of }
-import ../simulator { Bench, HalfWave, Lamp, World }
+import ../simulator { Bench, HalfWave }
+import ./helpers { bench_at, clean, lamp_needing }
 
 data Seen { level: Int, is_lit: Bool, was_lit: Bool, is_in_start: Bool }
 
@@ -191,9 +192,7 @@ fn Pair.act(edit self, action: Action) {
       @bench.dimmer.set_share(share)
       @model.set_share(share)
     }
-    :fit_lamp(a, b) => {
-      @bench.world.lamp = Lamp { to_start: F64(max(a, b)) / 100.0, to_hold: F64(min(a, b)) / 100.0 }
-    }
+    :fit_lamp(a, b) => @bench.world.lamp = lamp_needing(a, b)
     :take_lamp_out => @bench.world.lamp = none
     :cut_power => @cut_power()
   }
@@ -229,8 +228,7 @@ fn Pair.compare(edit self, wave: HalfWave) {
 }
 
 fn expect_as_modeled(steps: [(Action, Wait)]) {
-  var pair = Pair { bench: Bench.new(World { jitter: 0 }), model: Model {} }
-  _ = pair.bench.run(100)
+  var pair = Pair { bench: bench_at(0, clean, warm_up: 100), model: Model {} }
   for (action, wait) in steps {
     pair.act(action)
     pair.run(wait)
