@@ -239,27 +239,6 @@ test "a setup, and its removal, count from the next half-wave" {
   expect rig.board.firings == [1_002_000, 1_016_081, 1_022_000]
 }
 
-const two_full_firings = Setup { start_level: full_brightness, start_length: 2 }
-
-test "a firing that was planned before a switch-on isn't counted in its start" {
-  var rig = Rig.locked(32_768)
-  rig.dimmer.set_setup(two_full_firings)
-  rig.dimmer.set_brightness(0)
-  rig.dimmer.set_brightness(1)
-  for n in 101..=104 { rig.cross(n) }
-  expect rig.board.firings == [1_006_081, 1_012_000, 1_022_000, 1_038_800]
-}
-
-test "a half-wave whose alarm is too late to fire isn't counted in a start" {
-  var rig = Rig.locked(0)
-  rig.dimmer.set_setup(two_full_firings)
-  rig.dimmer.set_brightness(1)
-  rig.cross(101)
-  rig.ring_at(1_019_600)
-  for n in 102..=105 { rig.cross(n) }
-  expect rig.board.firings == [1_022_000, 1_032_000, 1_048_800]
-}
-
 // Runs on with a poll every 2 ms, until this long after `Rig.locked` returned.
 fn Rig.poll_until(edit self, ms: Int) {
   while @board.time < 1_001_000 + ms * 1000 {

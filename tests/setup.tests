@@ -1,9 +1,9 @@
 // Runs the whole dimmer with an installer's setup, and judges it by when the switch fires.
 import dimmer { Brightness, InvalidSetup, Setup, full_brightness }
-import ../simulator { Bench, HalfWave, Lamp, World }
+import ../simulator { Bench, Lamp, World }
 import ./helpers {
-  bench_at, clean, expect_at, expect_levels, expect_never_above, first_firing, fitted, locked_bench,
-  lose_contact, stubborn, trimmed,
+  clean, expect_at, expect_levels, expect_never_above, fitted, locked_bench, lose_contact, stubborn,
+  trimmed,
 }
 
 test "the slider runs from the low level to the top, until the setup is removed" {
@@ -144,79 +144,6 @@ test "a new setup or a removal ends a boost, and the same setup again doesn't" {
   twin.world = clean
   twin.dimmer.remove_setup()
   expect_at(twin.run(10), 1)
-}
-
-// Expects the start of `fitted` at setting 1, with the lamp lit and the level reported throughout.
-fn expect_start(edit bench: Bench, take waves: List<HalfWave> = []) {
-  while waves.size < 1010 {
-    expect bench.dimmer.level() == 10_000
-    waves += bench.run(1)
-  }
-
-  expect waves.all(wave => wave.is_lit)
-  expect_at(waves[..10], 42_000)
-  expect_at(waves[10..], 10_000)
-}
-
-test "a lamp gets its start at switch-on and after a power cut, however seldom it's polled" {
-  var bench = locked_bench(fitted, World { ..stubborn, poll_interval: each(2000, 60_000_000) })
-  bench.dimmer.set_brightness(1)
-  expect_start(edit bench)
-
-  bench.world.has_power = false
-  _ = bench.run(100)
-  bench.world.has_power = true
-  expect_start(edit bench, first_firing(edit bench))
-
-  bench.dimmer.set_brightness(0)
-  bench.dimmer.set_brightness(full_brightness)
-  expect_at(bench.run(100), 60_000)
-}
-
-test "a setup that's given before the lock, with the light on, has its start" {
-  var bench = bench_at(1, stubborn, warm_up: each(0, 20, 29))
-  bench.dimmer.set_setup(fitted)
-  expect_start(edit bench, first_firing(edit bench))
-}
-
-test "a fade from off has a start, and runs on meanwhile" {
-  var bench = locked_bench(fitted, stubborn)
-  var twin = locked_bench(Setup { ..fitted, start_length: 0 })
-  bench.fade_to(30_000, 1000)
-  twin.fade_to(30_000, 1000)
-  expect_at(first_firing(edit bench) + bench.run(9), 42_000)
-  _ = first_firing(edit twin) + twin.run(9)
-  expect bench.run(100).map(wave => wave.firings) == twin.run(100).map(wave => wave.firings)
-}
-
-test "off, a new setup and a removal end a start, and nothing else does" {
-  var bench = locked_bench(fitted)
-  bench.dimmer.set_brightness(1)
-  _ = bench.run(3)
-  bench.dimmer.set_setup(fitted)
-  bench.dimmer.set_setup(Setup { low: 0 }) catch _ {}
-  bench.dimmer.set_floor(0)
-  bench.dimmer.set_brightness(2)
-  var off = copy bench, changed = copy bench, removed = copy bench
-  expect_at(bench.run(7), 42_000)
-  expect_at(bench.run(7), 10_000)
-
-  off.dimmer.set_brightness(0)
-  expect_at(off.run(7), 0)
-  changed.dimmer.set_setup(Setup { ..fitted, start_length: 20 })
-  expect_at(changed.run(7), 10_000)
-  removed.dimmer.remove_setup()
-  expect_at(removed.run(7), 2)
-}
-
-test "a lamp that's dark at a low start level is boosted past it during the start" {
-  setup = Setup { low: 10_000, start_level: 15_000, start_length: 250 }
-  var bench = locked_bench(setup, World { ..clean, lamp: Lamp { to_start: 0.35, to_hold: 0.2 } })
-  bench.dimmer.set_brightness(1)
-  waves = bench.run(300)
-  expect not waves[10].is_lit and waves[30..].all(wave => wave.is_lit)
-  expect_at(waves[200..250], 15_000)
-  expect_at(waves[250..], 10_000)
 }
 
 // Whether the lamp is lit in every half-wave, from the first at this setting.

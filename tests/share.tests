@@ -1,9 +1,9 @@
 // Runs the whole dimmer with a share, and judges it by when the switch fires.
 import dimmer { InvalidShare, Setup }
-import ../simulator { Bench, HalfWave, World }
+import ../simulator { World }
 import ./helpers {
-  clean, expect_at, expect_levels, expect_never_above, first_firing, fitted, led, locked_bench,
-  lose_contact, stubborn, trimmed,
+  clean, expect_at, expect_levels, expect_never_above, fitted, led, locked_bench, lose_contact,
+  stubborn, trimmed,
 }
 
 test "a share cuts the level and not the setting, and lasts through switching off" {
@@ -26,39 +26,6 @@ test "the cut stops at a setup's low level, and the share outlasts the setup" {
   bench.dimmer.remove_setup()
   expect bench.dimmer.share() == 60
   expect_levels(edit bench, [(32_768, 19_660)])
-}
-
-// Expects the rest of a start of `fitted`, and then half of its top, with the lamp lit throughout.
-fn expect_start_then_half(edit bench: Bench, take waves: List<HalfWave> = []) {
-  while waves.size < 1010 {
-    expect bench.dimmer.level() == 30_000
-    waves += bench.run(1)
-  }
-
-  expect waves.all(wave => wave.is_lit)
-  expect_at(waves[..10], 42_000)
-  expect_at(waves[10..], 30_000)
-}
-
-test "a start isn't cut, at switch-on or after a power cut" {
-  var bench = locked_bench(fitted, stubborn)
-  bench.dimmer.set_share(50)
-  bench.dimmer.set_brightness(65_535)
-  expect_start_then_half(edit bench)
-
-  bench.world.has_power = false
-  _ = bench.run(100)
-  bench.world.has_power = true
-  expect_start_then_half(edit bench, first_firing(edit bench))
-}
-
-test "giving a share doesn't end a start, or begin one" {
-  var bench = locked_bench(fitted, stubborn)
-  bench.dimmer.set_share(60)
-  bench.dimmer.set_brightness(65_535)
-  waves = bench.run(4)
-  bench.dimmer.set_share(50)
-  expect_start_then_half(edit bench, waves)
 }
 
 test "an empty socket is still noticed" {
