@@ -268,6 +268,28 @@ test "a share counts from the next half-wave, with no poll" {
   expect rig.board.firings == [1_002_000, 1_016_081, 1_022_000]
 }
 
+test "with an early detector, a share that's given just before a crossing is a half-wave late" {
+  (lead, first_delay) = each((200, 2000), (400, 8184))
+  var rig = Rig.new(-200)
+  rig.dimmer.set_brightness(full_brightness)
+  for n in 1..=102 {
+    crossing = n * 10_000
+    rig.run_until(crossing + if n % 2 == 1 { -700 } else { 300 })
+    rig.pulse(if n % 2 == 1 { :rising } else { :falling })
+    if n == 101 {
+      rig.run_until(crossing - lead)
+      rig.dimmer.set_share(10)
+    }
+
+    for offset in 1000..10_000 by 2000 {
+      rig.run_until(crossing + offset)
+      rig.poll()
+    }
+  }
+
+  expect rig.board.firings.last_items(2) == [1_010_000 + first_delay, 1_028_184]
+}
+
 // Returns the firings as a filament is screwed into a socket that's been empty.
 fn firings_for_new_lamp(keeps_clearing_floor: Bool) -> List<Int> {
   var rig = Rig.locked(5000)

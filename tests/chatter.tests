@@ -25,12 +25,17 @@ fn Mains.run(edit self, count: Size, pulses: [Int]) -> List<List<Int>> {
 }
 
 fn Mains.run_half_wave(edit self, pulses: [Int]) -> List<Int> {
-  for offset in pulses {
-    @rig.run_until(@crossing + 200 + offset)
-    @edge = @edge.opposite()
-    @rig.pulse(@edge)
-  }
+  for offset in pulses { @pulse_at(offset, @edge.opposite()) }
+  @finish_half_wave()
+}
 
+fn Mains.pulse_at(edit self, offset: Int, edge: Edge) {
+  @rig.run_until(@crossing + 200 + offset)
+  @rig.pulse(edge)
+  @edge = edge
+}
+
+fn Mains.finish_half_wave(edit self) -> List<Int> {
   for offset in 1500..10_000 by 2000 {
     @rig.run_until(max(@crossing + offset, @rig.board.time))
     @rig.poll()
@@ -156,6 +161,28 @@ test "chatter keeps the light off if it's split by both ends of the window, at o
   (rising, falling) = each((long, long), (three_spikes, mirrored(two_spikes)))
   var mains = Mains.locked()
   expect mains.run_by_turns(200, rising, falling)[6..].all(firings => firings.is_empty())
+}
+
+test "crowded crossings lose the rhythm more slowly between inferred ones than between silent ones" {
+  (is_inferred, lost_at) = each((true, 62), (false, 8))
+  var mains = Mains.locked()
+  for n in 1..=lost_at {
+    expected: Edge = if n % 2 == 1 { :rising } else { :falling }
+    if n % 2 == 0 {
+      mains.pulse_at(-150, expected)
+      mains.pulse_at(150, expected)
+    } else if is_inferred {
+      mains.pulse_at(150, expected)
+      mains.pulse_at(250, expected.opposite())
+    }
+
+    firings = mains.finish_half_wave()
+    if n < lost_at {
+      expect firings == [6081] and mains.rig.dimmer.rhythm() == :locked
+    } else {
+      expect firings == [] and mains.rig.dimmer.rhythm() == :searching
+    }
+  }
 }
 
 // A spike that's only half in the window leaves a lone pulse, which passes for a crossing.

@@ -52,6 +52,11 @@ pub fn expect_at(half_waves: [HalfWave], level: Brightness) {
   for wave in half_waves { expect wave.rounded_firings() == expected }
 }
 
+// Expects one firing in each, this many microseconds after its crossing.
+pub fn expect_delay(half_waves: [HalfWave], delay: Int) {
+  for wave in half_waves { expect wave.rounded_firings() == [F64(delay)] }
+}
+
 pub fn expect_never_above(half_waves: [HalfWave], level: Brightness) {
   earliest = firings_at(level)[0]
   for wave in half_waves { expect wave.rounded_firings().all(at => at >= earliest) }

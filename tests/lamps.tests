@@ -1,7 +1,7 @@
 // Runs the whole dimmer with simulated lamps, and judges it by whether they stay lit.
 import dimmer { Brightness, Floor, full_brightness }
 import ../simulator { Bench, HalfWave, Lamp, World }
-import ./helpers { bench_at, even, expect_at, lamp_needing, led, locked_bench }
+import ./helpers { bench_at, even, expect_at, lamp_needing, led, locked_bench, lose_contact }
 
 fn dropouts(half_waves: [HalfWave]) -> Int {
   var count = 0
@@ -122,6 +122,14 @@ test "a floor that was saved spares the next start its blinks" {
   expect_just_held(second.run(100), led)
 }
 
+test "a saved floor that's out of range is restored as 0, in the way that README.md gives" {
+  (saved, floor) = each((0, 0), (32_768, 32_768), (-1, 0), (32_769, 0), (65_535, 0))
+  var bench = locked_bench(none, even)
+  bench.dimmer.set_floor(5000)
+  bench.dimmer.set_floor(Floor.of(saved) else 0)
+  expect bench.dimmer.floor() == floor
+}
+
 test "clearing the floor gives a lamp that was changed in the dark its whole range" {
   var bench = bench_at(1, World { lamp: led })
   _ = bench.run(500)
@@ -214,6 +222,15 @@ test "a lamp that's changed with the light on gets a floor of its own" {
   _ = bench.run(700)
   expect not bench.dimmer.is_lamp_missing()
   expect_just_held(bench.run(500), better)
+}
+
+// README.md warns of this.
+test "a simulated lamp that replaces a lit one never has to start" {
+  var bench = bench_at(30_000, World {}, warm_up: 200)
+  bench.world.lamp = Lamp { to_start: 0.9, to_hold: 0.2 }
+  expect bench.run(1000).all(wave => wave.is_lit)
+  _ = lose_contact(edit bench)
+  expect bench.run(1000).all(wave => not wave.is_lit)
 }
 
 test "a lamp that makes and breaks contact as it's screwed in gets no floor" {

@@ -2,8 +2,8 @@
 import dimmer { Brightness, InvalidSetup, Setup, full_brightness }
 import ../simulator { Bench, Lamp, World }
 import ./helpers {
-  clean, expect_at, expect_levels, expect_never_above, fitted, locked_bench, lose_contact, stubborn,
-  trimmed,
+  clean, even, expect_at, expect_delay, expect_levels, expect_never_above, fitted, locked_bench,
+  lose_contact, stubborn, trimmed,
 }
 
 test "the slider runs from the low level to the top, until the setup is removed" {
@@ -96,6 +96,18 @@ test "an empty socket is boosted no higher than the top, and loses the floor but
   bench.dimmer.set_brightness(0)
   bench.dimmer.set_brightness(1)
   expect bench.dimmer.level() == 5000
+}
+
+test "a floor that's given while the lamp is missing can take the level past the boost" {
+  var bench = locked_bench(Setup {}, World { ..even, lamp: none })
+  bench.dimmer.set_brightness(16_384)
+  expect_delay(bench.run(300)[299..], 6081)
+  expect bench.dimmer.is_lamp_missing()
+
+  bench.dimmer.set_floor(30_000)
+  expect bench.dimmer.level() == 38_883
+  expect_delay(bench.run(100), 5575)
+  expect bench.dimmer.is_lamp_missing() and bench.dimmer.floor() == 30_000
 }
 
 // A dimmer at 25_000 whose lamp has been out of contact twice.

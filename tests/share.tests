@@ -2,8 +2,8 @@
 import dimmer { InvalidShare, Setup }
 import ../simulator { World }
 import ./helpers {
-  clean, expect_at, expect_levels, expect_never_above, fitted, led, locked_bench, lose_contact,
-  stubborn, trimmed,
+  clean, even, expect_at, expect_delay, expect_levels, expect_never_above, fitted, led,
+  locked_bench, lose_contact, stubborn, trimmed,
 }
 
 test "a share cuts the level and not the setting, and lasts through switching off" {
@@ -67,6 +67,15 @@ test "the cut stops at the floor, unless learning is off" {
   expect_levels(edit bench, [(1, 10_000), (32_768, 15_000), (65_535, 25_000)])
 }
 
+test "with the highest floor, the lowest share leaves half brightness" {
+  var bench = locked_bench(none, even)
+  bench.dimmer.set_floor(32_768)
+  bench.dimmer.set_brightness(65_535)
+  bench.dimmer.set_share(10)
+  expect bench.dimmer.level() == 32_768
+  expect_delay(bench.run(10), 6081)
+}
+
 test "a boost isn't cut, and is let down to the level after the cut" {
   var bench = locked_bench(fitted, stubborn)
   bench.dimmer.set_share(50)
@@ -97,7 +106,7 @@ test "a lamp that goes out under a cut is relit and learned, and the floor outla
   expect bench.dimmer.floor() == floor and bench.dimmer.level() == 60_000
 }
 
-// README.md gives these two as limits.
+// README.md gives these three as limits.
 test "a floor that's learned under a cut can be above the level from before it" {
   var bench = locked_bench(none, World { ..clean, lamp: led })
   bench.dimmer.set_brightness(30_000)
@@ -120,5 +129,25 @@ test "with no start level, a lamp that needs over half brightness to start stays
   expect bench.dimmer.is_lamp_missing() and bench.dimmer.floor() == 0
 
   bench.dimmer.set_share(100)
+  expect bench.run(10).all(wave => wave.is_lit)
+}
+
+test "such a lamp that a cut puts out stays dark after it, until the setting is enough to start it" {
+  var bench = locked_bench(none, World { ..even, lamp: stubborn.lamp })
+  for setting in [65_535, 30_000] {
+    bench.dimmer.set_brightness(setting)
+    expect bench.run(100).all(wave => wave.is_lit)
+  }
+
+  bench.dimmer.set_share(25)
+  expect bench.run(1000).all(wave => not wave.is_lit) and bench.dimmer.is_lamp_missing()
+
+  bench.dimmer.set_share(100)
+  expect bench.dimmer.level() == 30_000
+  waves = bench.run(1000)
+  expect waves.all(wave => not wave.is_lit)
+  expect_delay(waves, 6081)
+
+  bench.dimmer.set_brightness(65_535)
   expect bench.run(10).all(wave => wave.is_lit)
 }

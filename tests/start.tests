@@ -2,7 +2,10 @@
 // that's slow to strike.
 import dimmer { Brightness, Setup, full_brightness }
 import ../simulator { Bench, HalfWave, Lamp, World }
-import ./helpers { bench_at, clean, even, expect_at, first_firing, fitted, locked_bench, stubborn }
+import ./helpers {
+  bench_at, clean, even, expect_at, expect_delay, first_firing, fitted, locked_bench, lose_contact,
+  stubborn,
+}
 import ./rig { Rig }
 
 // Expects a start of `fitted`, of which `waves` have already run, and then this level. The lamp is
@@ -204,4 +207,14 @@ test "a lamp that's still dark as its start ends is boosted, and let down slowly
   bench.world.lamp = stubborn.lamp
   expect_at(bench.run(2), 42_000)
   for n in 1..=250 { expect_at(bench.run(1), 42_000 - 128 * n) }
+}
+
+test "a lamp that drops out twice during its start is learned" {
+  var bench = locked_bench(Setup { start_level: 20_000, start_length: 100 }, even)
+  bench.dimmer.set_brightness(1)
+  _ = bench.run(5) + lose_contact(edit bench) + bench.run(44)
+  expect bench.dimmer.floor() == 0
+  _ = lose_contact(edit bench) + bench.run(9)
+  expect bench.dimmer.floor() == 21_024 and bench.dimmer.level() == 21_024
+  expect_delay(bench.run(240)[239..], 7007)
 }
