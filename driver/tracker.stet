@@ -160,7 +160,7 @@ fn Track.next(self) -> Track? {
   (silent_for, earned, error) = match verdict {
     :clear(late_by) => (0, 1, late_by)
     :inferred(late_by) => (1, 1, if @silence > 0 { late_by } else { 0 })
-    :unclear => (0, if @silence > 0 and not @was_heard { -noise_doubt } else { -doubt }, 0)
+    :crowded => (0, if @silence > 0 and not @was_heard { -noise_doubt } else { -doubt }, 0)
     :silent => (@silence + 1, -doubt, 0)
   }
 

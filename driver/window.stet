@@ -1,14 +1,20 @@
 // Collects the pulses that come near one expected crossing, and judges them.
+//
+// An end of the window can split a spike. The half that's inside then seems to take back the
+// crossing's pulse, and what's left looks like a spike with no mains. The other end tells the two
+// apart. With no mains, the detector's output always rests at one level, so it can't rest as the
+// crossing calls for in two windows in a row. If it has, the crossing is inferred.
 import ./pll { Error, half_window }
 import ./pulse { max_spike }
 
-// `is_expected` says whether a pulse is in the direction that this crossing should cause.
+// `is_expected` says whether a pulse is in the direction that this crossing should cause. Any other
+// is backward.
 pub data Arrival { is_expected: Bool, error: Error }
 
-// Leaving out spikes, `clear` is just one pulse, in the expected direction. Several are `unclear`,
-// since dense noise would put some in every window. `inferred` would be clear, if a pulse near one
-// end is half of a spike whose other half is outside, and the last window bears that out.
-pub type Verdict = silent | unclear | clear(Error) | inferred(Error)
+// Leaving out spikes, `clear` is just one pulse, in the expected direction. Several are `crowded`,
+// which shows nothing, since dense noise would put some in every window. `inferred` would be clear,
+// but for a spike that's split.
+pub type Verdict = silent | crowded | clear(Error) | inferred(Error)
 
 // A spike that's split by an end of the window has no pulse within this of the middle.
 const inner_window = half_window - max_spike
@@ -17,10 +23,18 @@ const inner_window = half_window - max_spike
 // until it hears the other half, and can't rest on a neighbor's spikes that have none.
 const nudge = 100
 
-// Whether the detector's output is known to have rested as it should before the crossing as the
-// window opened, and as it should after the crossing as the window closed. With no mains it always
-// rests at one level, so neither can be true of two windows in a row.
-type Ends { opened_right: Bool = false, closed_right: Bool = false }
+type End = opening | closing
+
+fn End.other(self) -> End {
+  if self is :opening { :closing } else { :opening }
+}
+
+// Whether something is true of each end of a window.
+type Ends { opening: Bool = false, closing: Bool = false }
+
+fn Ends.at(self, end: End) -> Bool {
+  if end is :opening { @opening } else { @closing }
+}
 
 // A spike takes back only one pulse, so a count that has reached 3 never gets back to 1.
 const many = 3
@@ -37,37 +51,49 @@ pub type Window {
   // When the last spike that took back a pulse ended.
   spike_end: Error = 0,
 
-  // Whether the first pulse was taken for the end of a spike from before the window.
-  opened_in_spike: Bool = false,
+  // Where a pulse that seemed to make a spike with the crossing's may be half of a split one.
+  split: Ends = Ends {},
 
-  ends: Ends = Ends {},
-  last_ends: Ends = Ends {},
+  // Where the detector's output is known to have rested as the crossing calls for, in this window
+  // and in the last.
+  rested: Ends = Ends {},
+  last_rested: Ends = Ends {},
 }
   claim if @newest is some(arrival) and arrival.counts() { @count > 0 }
 
 pub fn Window.new() -> Window { Window {} }
 
 // The window for the crossing after this one.
-pub fn Window.next(self) -> Window { Window { last_ends: @ends } }
+pub fn Window.next(self) -> Window { Window { last_rested: @rested } }
 
 // A backward pulse near either end of the window may be half of a spike, whose other half is
 // outside. If that counted, a neighboring dimmer that fired just there would keep the light off.
 fn Arrival.counts(self) -> Bool { @is_expected or @error.abs() <= inner_window }
 
+fn Arrival.is_near_opening(self) -> Bool { @error < -inner_window }
+fn Arrival.is_near_closing(self) -> Bool { @error > inner_window }
+
 pub inline fn Window.hear(edit self, arrival: Arrival) {
   if @first is none and @newest is none {
-    @ends.opened_right = arrival.is_expected and arrival.error >= -inner_window
+    @rested.opening = arrival.is_expected and not arrival.is_near_opening()
   }
 
-  @ends.closed_right = arrival.is_expected and arrival.error <= inner_window
+  @rested.closing = arrival.is_expected and not arrival.is_near_closing()
   if @newest is some(newest) and arrival.error - newest.error <= max_spike {
     if arrival.is_expected == newest.is_expected { return }
-    if not newest.counts() and newest.error < 0 and @last_ends.closed_right {
-      @opened_in_spike = true
+
+    // The two are a spike, unless the first is the end of one that began before the opening. That
+    // can't wait for the verdict, since the second has to be kept as the crossing's. So it goes by
+    // the half of the evidence that's already in.
+    if not newest.is_expected and newest.is_near_opening() and @last_rested.closing {
+      @split.opening = true
     } else {
       if newest.counts() {
         @count -= 1
         @spike_end = arrival.error
+
+        // Likewise, the second may begin a spike that ends after the closing.
+        @split.closing = arrival.is_near_closing()
       }
 
       @newest = none
@@ -92,15 +118,20 @@ fn Window.restores_first(self, arrival: Arrival) -> Bool {
 }
 
 pub fn Window.verdict(self) -> Verdict {
-  if @count > 1 { return :unclear }
+  if @count > 1 { return :crowded }
   first = @first else return :silent
   if not first.is_expected { return :silent }
-  if @count == 1 {
-    if not @opened_in_spike { return :clear(first.error) }
-    if @ends.closed_right { return :inferred(min(first.error, -nudge)) }
-  } else if @spike_end > inner_window and @ends.opened_right and @last_ends.opened_right {
-    return :inferred(max(first.error, nudge))
+  if @count == 1 and not @split.opening { return :clear(first.error) }
+
+  // A split at the opening leaves the first pulse in the count, and one at the closing doesn't.
+  if @count == 1 { @infer(:opening, first.error) } else { @infer(:closing, first.error) }
+}
+
+// Believes in a crossing if this end split a spike, and the other has rested in both windows.
+fn Window.infer(self, end: End, error: Error) -> Verdict {
+  if not (@split.at(end) and @rested.at(end.other()) and @last_rested.at(end.other())) {
+    return :silent
   }
 
-  :silent
+  :inferred(if end is :opening { min(error, -nudge) } else { max(error, nudge) })
 }

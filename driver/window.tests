@@ -86,10 +86,10 @@ test "no crossing is inferred from two windows of spikes alone" (
   }
 }
 
-test "pulses that are far apart are unclear" {
-  expect verdict_on([(:rising, 0), (:rising, 201)]) == :unclear
-  expect verdict_on([(:falling, -200), (:rising, 1)]) == :unclear
-  expect verdict_on([(:rising, -300), (:falling, 0), (:rising, 300)]) == :unclear
+test "pulses that are far apart are crowded" {
+  expect verdict_on([(:rising, 0), (:rising, 201)]) == :crowded
+  expect verdict_on([(:falling, -200), (:rising, 1)]) == :crowded
+  expect verdict_on([(:rising, -300), (:falling, 0), (:rising, 300)]) == :crowded
 }
 
 test "it agrees with a list of the pulses that are left" (arrivals: List<(Edge, Error)>) {
@@ -115,7 +115,7 @@ test "it agrees with a list of the pulses that are left" (arrivals: List<(Edge, 
   expected: Verdict = match left.filter(matters) {
     [] | [(:falling, _)] => :silent
     [(:rising, error)] => :clear(error)
-    else => :unclear
+    else => :crowded
   }
 
   expect verdict_on(in_order) == expected
