@@ -60,10 +60,13 @@ pub port Board {
 }
 
 // What the next alarm is for.
-type Stage = close_window | fire(Plan) | sample(Plan)
+type Stage = close_window | fire(Plan) | sample(Fired)
 
-// When this half-wave's firing is, and which level it's for.
-type Plan { at: Int, level: Brightness, is_in_start: Bool } where at <= 2 * pulse.max_time
+// When this half-wave's firing is due, and which level it's for.
+type Plan { due_at: Int, level: Brightness } where due_at <= 2 * pulse.max_time
+
+// When the switch really fired for that level.
+type Fired { at: Micros, level: Brightness }
 
 pub type Dimmer {
   // The interrupts' own state.
@@ -84,15 +87,15 @@ pub type Dimmer {
   claim @start.firings_left <= @output.slider.trims().start_length
 
   // A firing is planned for the instant that its level calls for.
-  claim if @stage is :fire(plan) { @due_at(plan.level) == plan.at }
+  claim if @stage is :fire(plan) { @due_at(plan.level) == plan.due_at }
 
   // A sample follows the latest firing, and only if that was on time, after a crossing that was
   // heard.
-  claim if @stage is :sample(plan) {
-    @fired_at() == plan.at
+  claim if @stage is :sample(fired) {
+    @fired_at() == fired.at
       and @tracker.heard_crossing()
-      and @due_at(plan.level) is some(due)
-      and due <= plan.at <= due + 200
+      and @due_at(fired.level) is some(due)
+      and due <= fired.at <= due + 200
   }
 
   // Only an alarm fires the switch, and only a pulse counts as hearing from the mains.
@@ -127,6 +130,7 @@ pub type Dimmer {
   // Only an alarm changes the plan, reads the current or passes on a reading.
   claim every pub method except [on_alarm] {
     @stage == old @stage
+      and @start.covers_half_wave() == (old @start).covers_half_wave()
       and Board.has_current never called
       and @feedback.pending == old @feedback.pending
       and (@feedback.ready is none or @feedback.ready == old @feedback.ready)
@@ -141,7 +145,9 @@ pub type Dimmer {
   // Each switch-on works out the slider's bottom, and begins a start.
   claim every pub method {
     if old @brightness() == 0 and @brightness() > 0 {
-      @has_fresh_bottom() and @start == Start.new(@trims().start_length)
+      @has_fresh_bottom()
+        and @start.firings_left == @trims().start_length
+        and not @start.counts_firing()
     }
   }
 
@@ -247,7 +253,7 @@ fn Dimmer.change_setup(edit self, trims: Trims?) {
   if trims == @output.slider.setup { return }
   var lamp = @output.lamp
   lamp.end_boost()
-  @start = Start.new(0)
+  @start.end()
   @output = Output.new(lamp, Slider.new(trims, lamp.floor), @share(), @brightness())
 }
 
@@ -413,7 +419,7 @@ fn Dimmer.drive(edit self, take lamp: Lamp, brightness: Brightness) {
 
   if @brightness() == 0 and brightness > 0 {
     @output = Output.new(lamp, Slider.new(@output.slider.setup, lamp.floor), @share(), brightness)
-    @start = Start.new(@output.slider.trims().start_length)
+    @start.restart(@output.slider.trims().start_length)
   } else {
     @output.update(lamp, brightness)
   }
@@ -475,45 +481,49 @@ pub fn Dimmer.on_alarm(edit self) uses Board {
   }
 
   claim if @stage is :fire(plan) and @stage != old @stage {
-    @start.is_planned == @is_starting() and if @is_starting() { plan.level >= @trims().start_level }
+    @start.counts_firing() == @is_starting()
+      and if @is_starting() { plan.level >= @trims().start_level }
   }
 
   // A reading says whether its firing was planned in a start.
-  claim if @stage is :fire(plan) and @stage != old @stage { plan.is_in_start == @is_starting() }
-  claim if old @stage is :fire(plan) and @stage is :sample(fired) {
-    fired.is_in_start == plan.is_in_start
+  claim if @stage is :fire(_) and @stage != old @stage {
+    @start.covers_half_wave() == @is_starting()
   }
 
-  claim if old @stage is :sample(plan) and Board.has_current.calls.size == 1 {
-    @feedback.pending?.is_in_start == plan.is_in_start
+  claim if old @stage is not :close_window {
+    @start.covers_half_wave() == (old @start).covers_half_wave()
+  }
+
+  claim if Board.has_current.calls.size == 1 {
+    @feedback.pending?.is_in_start == @start.covers_half_wave()
   }
 
   claim if old @rhythm() is :locked {
-    used = if old @start.is_planned { Board.fire.calls.size } else { 0 }
+    used = if (old @start).counts_firing() { Board.fire.calls.size } else { 0 }
     @start.firings_left == old @start.firings_left - used
   }
 
-  claim if @stage is :fire(plan) { last Board.set_alarm(at) returned _ and at == plan.at }
+  claim if @stage is :fire(plan) { last Board.set_alarm(at) returned _ and at == plan.due_at }
 
   // The other alarms are asked for too, or the next half-wave would never begin.
-  claim if @stage is :sample(plan) { last Board.set_alarm(at) returned _ and at == plan.at + 200 }
+  claim if @stage is :sample(fired) { last Board.set_alarm(at) returned _ and at == fired.at + 200 }
   claim if @stage is :close_window and @tracker.expected_at() is some(expected) {
     last Board.set_alarm(at) returned _ and at == expected + 401
   }
 
   // Until its time comes, the plan is kept and the switch doesn't fire.
   claim every Board.now() returned now {
-    if old @stage is :fire(plan) and now < plan.at { identical(self, old self) }
+    if old @stage is :fire(plan) and now < plan.due_at { identical(self, old self) }
   }
 
   claim before Board.fire() {
-    old @stage is :fire(plan) and last Board.now() returned now and now >= plan.at
+    old @stage is :fire(plan) and last Board.now() returned now and now >= plan.due_at
   }
 
   // It does fire then, unless it's been switched off or isn't clear of the crossings.
   claim every Board.now() returned now {
     if old @stage is :fire(plan)
-        and now >= plan.at
+        and now >= plan.due_at
         and @brightness() > 0
         and (old self).is_clear_at(now) {
       Board.fire.calls.size == 1
@@ -555,8 +565,8 @@ pub fn Dimmer.on_alarm(edit self) uses Board {
   now = Board.now()
   match @stage {
     :close_window => @close_window(now)
-    :fire(plan) => if now >= plan.at { @fire(plan, now) }
-    :sample(plan) => if now >= plan.at + settling_time { @sample(plan, now) }
+    :fire(plan) => if now >= plan.due_at { @fire(plan, now) }
+    :sample(fired) => if now >= fired.at + settling_time { @sample(fired, now) }
   }
 
   @set_alarm()
@@ -570,42 +580,42 @@ fn Dimmer.close_window(edit self, now: Micros) {
   if not @tracker.close_window(now) { return }
   @feedback.end_half_wave(@tracker.heard_crossing())
   if @output.level > 0 and @tracker.rhythm() is :locked and @tracker.half_wave() is some(wave) {
-    is_in_start = @start.plan()
-    (level, phase) = if is_in_start {
+    @start.plan_half_wave()
+    (level, phase) = if @start.covers_half_wave() {
       (@output.start_level, @output.start_phase)
     } else {
       (@output.level, @output.phase)
     }
 
-    @stage = :fire(Plan { at: firing_time(wave, phase), level, is_in_start })
+    @stage = :fire(Plan { due_at: firing_time(wave, phase), level })
   }
 }
 
 fn Dimmer.fire(edit self, plan: Plan, now: Micros) {
-  proved require @stage == :fire(plan) and now >= plan.at
+  proved require @stage == :fire(plan) and now >= plan.due_at
 
   @stage = :close_window
   if @output.level > 0 and @tracker.half_wave() is some(wave) and @gate.admit(wave, now) {
     Board.fire()
     @start.note_firing()
-    if @tracker.heard_crossing() and now <= plan.at + max_lateness {
-      @stage = :sample(Plan { ..plan, at: now })
+    if @tracker.heard_crossing() and now <= plan.due_at + max_lateness {
+      @stage = :sample(Fired { at: now, level: plan.level })
     }
   }
 }
 
-fn Dimmer.sample(edit self, plan: Plan, now: Micros) {
+fn Dimmer.sample(edit self, fired: Fired, now: Micros) {
   @stage = :close_window
-  if now <= plan.at + settling_time + max_lateness {
-    @feedback.sample(plan.level, plan.is_in_start, Board.has_current())
+  if now <= fired.at + settling_time + max_lateness {
+    @feedback.sample(fired.level, @start.covers_half_wave(), Board.has_current())
   }
 }
 
 fn Dimmer.set_alarm(self) {
   match @stage {
     :close_window => if @tracker.window_closes_at() is some(at) { Board.set_alarm(at) }
-    :fire(plan) => Board.set_alarm(plan.at)
-    :sample(plan) => Board.set_alarm(plan.at + settling_time)
+    :fire(plan) => Board.set_alarm(plan.due_at)
+    :sample(fired) => Board.set_alarm(fired.at + settling_time)
   }
 }
 
