@@ -4,16 +4,18 @@ import ./pulse { Micros, Pulse, max_time }
 import ./search { Search }
 import ./window { Arrival, Window }
 
-// A crossing that's clear or inferred earns 1, and any other costs `doubt`. The rhythm is locked
-// when trust is first full, and lost when it runs out. Random noise makes under half of the
-// crossings look clear.
+// Each crossing earns or costs trust. The rhythm is locked when that's first full, and lost when it
+// runs out.
 const first_trust = 4
 const full_trust = 32
+
+// A crossing that's clear or inferred earns 1. One that's silent or crowded usually costs this,
+// since random noise makes under half of the crossings look clear.
 const doubt = 2
 
-// What a crowded crossing costs straight after a silent one. Mains with missing pulses seldom has
-// both, and nor does mains with false ones. Noise alone often does, and steers the estimate astray
-// for as long as it keeps the lock.
+// A crowded crossing straight after a silent one costs this instead. Mains with missing pulses
+// seldom has both, and nor does mains with false ones. Noise alone often does, and steers the
+// estimate astray for as long as it keeps the lock.
 const noise_doubt = 6
 
 // The number of silent crossings in a row that the estimate may stand in for.
@@ -25,12 +27,16 @@ type Silence = Int where 0 <= it <= max_silence
 // `settling` is following a guess that isn't trusted yet.
 pub type Rhythm = searching | settling | locked
 
+// What came of the crossing that began a half-wave. It's `heard` if it was clear or inferred, and a
+// new track's was only `guessed`.
+type Crossing = guessed | heard | crowded | silent
+
 type Track {
   estimate: Estimate,
   window: Window,
   trust: Trust,
   silence: Silence,
-  was_heard: Bool,
+  last_crossing: Crossing,
   is_locked: Bool,
 
   // The time of the last pulse that came inside a window, or else of the one that ended the search.
@@ -62,7 +68,9 @@ pub fn Tracker.window_closes_at(self) -> Int? { (try @track).estimate.window_clo
 pub fn Tracker.half_wave(self) -> HalfWave? { (try @track).estimate.half_wave() }
 
 // Whether that crossing was clear or inferred, and not just estimated.
-pub fn Tracker.heard_crossing(self) -> Bool { @track is some(track) and track.was_heard }
+pub fn Tracker.heard_crossing(self) -> Bool {
+  @track is some(track) and track.last_crossing is :heard
+}
 
 pub spec fn Tracker.heard_at(self) -> Int? { (try @track).heard_at }
 
@@ -82,7 +90,7 @@ pub fn Tracker.hear(edit self, pulse: Pulse) {
       window: Window.new(),
       trust: first_trust + guess.confirmations,
       silence: 0,
-      was_heard: false,
+      last_crossing: :guessed,
       is_locked: false,
       heard_at: proof_only(pulse.at),
     }
@@ -154,14 +162,15 @@ pub fn Tracker.close_window(edit self, now: Micros) -> Bool {
 fn Track.next(self) -> Track? {
   require @estimate.expected_at() <= max_time
 
-  // An inferred crossing shows that the last one came, but may itself be spikes as the power fails.
-  // So it begins a silence, and doesn't steer until one is under way.
-  verdict = @window.verdict()
-  (silent_for, earned, error) = match verdict {
-    :clear(late_by) => (0, 1, late_by)
-    :inferred(late_by) => (1, 1, if @silence > 0 { late_by } else { 0 })
-    :crowded => (0, if @silence > 0 and not @was_heard { -noise_doubt } else { -doubt }, 0)
-    :silent => (@silence + 1, -doubt, 0)
+  (crossing, silent_for, earned, error) = match @window.verdict() {
+    :clear(late_by) => (Crossing.heard, 0, 1, late_by)
+
+    // This shows that the last crossing came, but may itself be spikes as the power fails. So it
+    // begins a silence, and doesn't steer until one is under way.
+    :inferred(late_by) => (Crossing.heard, 1, 1, if @silence > 0 { late_by } else { 0 })
+    :crowded if @last_crossing is :silent => (Crossing.crowded, 0, -noise_doubt, 0)
+    :crowded => (Crossing.crowded, 0, -doubt, 0)
+    :silent => (Crossing.silent, @silence + 1, -doubt, 0)
   }
 
   silence = try Silence.of(silent_for)
@@ -174,7 +183,7 @@ fn Track.next(self) -> Track? {
     window: @window.next(),
     trust,
     silence,
-    was_heard: verdict is :clear(_) | :inferred(_),
+    last_crossing: crossing,
     is_locked: @is_locked or trust == full_trust,
     heard_at: @heard_at,
   }
