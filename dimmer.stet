@@ -318,7 +318,7 @@ pub fn Dimmer.set_floor(edit self, floor: Floor) {
 
 // Whether the lamp has drawn no current for about a second, even at the boost's limit. The time in
 // a start isn't counted.
-pub fn Dimmer.is_lamp_missing(self) -> Bool { @output.lamp.is_missing }
+pub fn Dimmer.is_lamp_missing(self) -> Bool { @output.lamp.is_missing() }
 
 // Changes the brightness from the next half-wave on, and ends any fade. Off takes effect at once.
 pub fn Dimmer.set_brightness(edit self, brightness: Brightness) {

@@ -3,7 +3,7 @@
 // Many lamps need more to start than to stay lit. So a dark lamp is boosted until it lights, and is
 // then let down slowly. If it goes out twice at about the same level, the floor is put just above.
 import ./curve { Brightness }
-import ./setup { Trims, untrimmed }
+import ./setup { Trims }
 
 // Half brightness. A lamp that can't hold that is broken, and mustn't use up the whole range.
 pub const max_floor = 32_768
@@ -29,42 +29,47 @@ const patience = 100
 pub type Outcome = lit | dropped | dark
 
 // What came of firing one half-wave at this level.
-pub data Reading { outcome: Outcome, level: Brightness, is_in_start: Bool = false }
+pub data Reading { outcome: Outcome, level: Brightness, is_in_start: Bool }
 
 type Dropout { level: Floor, lit_since: Int } where 0 <= lit_since < memory
 
+type Run = Int where 0 <= it < patience
+
+// A lamp that's present counts the readings in a row in which it seems to have gone. One that's
+// missing counts those that show it lit.
+type Presence = present(Run) | missing(Run)
+
 pub type Lamp {
   pub readonly floor: Floor,
-  pub readonly is_missing: Bool = false,
+  presence: Presence = :present(0),
   pub readonly boost: Brightness = 0,
   last_dropout: Dropout? = none,
 
   // Whether the latest reading was of a half-wave in a start, and showed the lamp lit.
   pub readonly has_struck: Bool = false,
-
-  // The number of readings in a row that have gone against `is_missing`.
-  doubts: Int = 0,
-} where 0 <= doubts < patience
+}
   // Until a new lamp has been lit for a while, nothing that it does counts toward a floor.
-  claim if @is_missing { @last_dropout is none }
+  claim if @is_missing() { @last_dropout is none }
 
 pub fn Lamp.new(floor: Floor) -> Lamp { Lamp { floor } }
+
+pub fn Lamp.is_missing(self) -> Bool { @presence is :missing(_) }
 
 // The most that a lamp is boosted to. One that stays dark there is broken or gone.
 pub fn boost_limit(trims: Trims) -> Brightness { min(max(max_floor, trims.start_level), trims.top) }
 
 // Whether no dark half-wave still counts toward a boost, a new floor or a missing lamp.
 pub spec fn Lamp.has_clean_record(self) -> Bool {
-  @boost == 0 and @last_dropout is none and @doubts == 0
+  @boost == 0 and @last_dropout is none and @presence is :present(0) | :missing(0)
 }
 
 // How many readings in a row have shown a missing lamp lit.
 pub spec fn Lamp.lit_run(self) -> Int {
-  if @is_missing { @doubts } else { 0 }
+  if @presence is :missing(run) { run } else { 0 }
 }
 
 // The level to fire at when the slider asks for this one.
-pub fn Lamp.level_for(self, asked: Brightness, trims: Trims = untrimmed) -> Brightness {
+pub fn Lamp.level_for(self, asked: Brightness, trims: Trims) -> Brightness {
   if asked == 0 { 0 } else { max(@steady_level_for(asked, trims), @boost) }
 }
 
@@ -83,27 +88,29 @@ pub fn Lamp.end_boost(edit self) { @boost = 0 }
 // Takes this floor in place of all that was learned. A missing lamp stays missing, since the next
 // may not be screwed in yet.
 pub fn Lamp.set_floor(edit self, floor: Floor) {
-  if @is_missing { @floor = floor } else { self = Lamp.new(floor) }
+  if @is_missing() { @floor = floor } else { self = Lamp.new(floor) }
 }
 
 // Forgets its dark half-waves, but not what they've already taught.
-pub fn Lamp.clear_record(edit self) { self = Lamp { floor: @floor, is_missing: @is_missing } }
+pub fn Lamp.clear_record(edit self) {
+  self = Lamp { floor: @floor, presence: if @is_missing() { :missing(0) } else { :present(0) } }
+}
 
-pub fn Lamp.learn(edit self, reading: Reading, trims: Trims = untrimmed) {
+pub fn Lamp.learn(edit self, reading: Reading, trims: Trims) {
   // The floor only rises for a dropout, and never far above it.
   claim if @floor > old @floor {
     trims.is_learning and reading.outcome is :dropped and @floor <= reading.level + 2048
   }
 
   // What has been learned is only forgotten with its lamp.
-  claim if @floor < old @floor { @is_missing }
+  claim if @floor < old @floor { @is_missing() }
 
   // A start is for waiting, so the count toward a missing lamp only begins after it.
-  claim if reading.is_in_start and not old @is_missing { not @is_missing and @doubts == 0 }
+  claim if reading.is_in_start and not old @is_missing() { @presence is :present(0) }
 
   // A lamp is only boosted for being dark, and is let down in each half-wave that it's lit.
   claim if reading.outcome is :lit {
-    @boost == if old @is_missing { old @boost } else { max(old @boost - 128, 0) }
+    @boost == if old @is_missing() { old @boost } else { max(old @boost - 128, 0) }
   }
 
   // Nothing lets it down any faster, which could put it out just as it had lit.
@@ -131,7 +138,7 @@ pub fn Lamp.learn(edit self, reading: Reading, trims: Trims = untrimmed) {
 }
 
 fn Lamp.note_lit(edit self, level: Brightness) {
-  if not @is_missing { @boost = max(@boost - glide, 0) }
+  if not @is_missing() { @boost = max(@boost - glide, 0) }
   if @last_dropout is some(last) and level <= last.level + margin {
     is_forgiven = last.lit_since + 1 == memory
     @last_dropout = if is_forgiven {
@@ -144,7 +151,7 @@ fn Lamp.note_lit(edit self, level: Brightness) {
 
 fn Lamp.note_dropout(edit self, level: Brightness) {
   // A lamp that's being screwed in makes and breaks contact, which says nothing about its floor.
-  if @is_missing or level >= max_floor { return }
+  if @is_missing() or level >= max_floor { return }
 
   if @last_dropout is some(last) and (level - last.level).abs() <= margin {
     @floor = max(@floor, min(max(level, last.level) + margin, max_floor))
@@ -157,17 +164,14 @@ fn Lamp.note_dropout(edit self, level: Brightness) {
 fn Lamp.note_presence(edit self, reading: Reading, limit: Brightness) {
   is_lit = reading.outcome is :lit
   seems_gone = not is_lit and not reading.is_in_start and reading.level >= limit
-  is_against = if @is_missing { is_lit } else { seems_gone }
-  if not is_against {
-    @doubts = 0
-  } else if @doubts + 1 < patience {
-    @doubts += 1
-  } else {
+  match @presence {
+    :present(_) if not seems_gone => @presence = :present(0)
+    :present(run) if run + 1 < patience => @presence = :present(run + 1)
+
     // The next lamp may not be like the last, so it starts with nothing learned.
-    self = Lamp {
-      floor: if @is_missing { @floor } else { 0 },
-      is_missing: not @is_missing,
-      boost: @boost,
-    }
+    :present(_) => self = Lamp { floor: 0, presence: :missing(0), boost: @boost }
+    :missing(_) if not is_lit => @presence = :missing(0)
+    :missing(run) if run + 1 < patience => @presence = :missing(run + 1)
+    :missing(_) => @presence = :present(0)
   }
 }
