@@ -408,8 +408,7 @@ pub fn Dimmer.poll(edit self) uses Board {
     lamp.learn(reading, @output.slider.trims())
   }
 
-  // A lamp that the start has lit needs no letting down.
-  if lamp.has_struck and @start.is_ending_or_over() { lamp.end_boost() }
+  lamp.end_boost_with(@start, @feedback.last_taken)
   @drive(lamp, @fade.at(Board.now()))
 }
 

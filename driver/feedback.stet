@@ -7,6 +7,9 @@ pub type Feedback {
   pub readonly pending: Reading? = none,
   was_lit: Bool = false,
   pub readonly ready: Reading? = none,
+
+  // The last reading that the main loop took.
+  pub readonly last_taken: Reading? = none,
 }
 
 pub fn Feedback.new() -> Feedback { Feedback {} }
@@ -26,4 +29,8 @@ pub fn Feedback.end_half_wave(edit self, heard_crossing: Bool) {
   if reading is not none and @ready?.outcome != :dropped { @ready = reading }
 }
 
-pub fn Feedback.take_reading(edit self) -> Reading? { @ready.take() }
+pub fn Feedback.take_reading(edit self) -> Reading? {
+  reading = try @ready.take()
+  @last_taken = reading
+  reading
+}

@@ -4,6 +4,7 @@
 // then let down slowly. If it goes out twice at about the same level, the floor is put just above.
 import ./curve { Brightness }
 import ./setup { Trims }
+import ./start { Start }
 
 // Half brightness. A lamp that can't hold that is broken, and mustn't use up the whole range.
 pub const max_floor = 32_768
@@ -44,9 +45,6 @@ pub type Lamp {
   presence: Presence = :present(0),
   pub readonly boost: Brightness = 0,
   last_dropout: Dropout? = none,
-
-  // Whether the latest reading was of a half-wave in a start, and showed the lamp lit.
-  pub readonly has_struck: Bool = false,
 }
   // Until a new lamp has been lit for a while, nothing that it does counts toward a floor.
   claim if @is_missing() { @last_dropout is none }
@@ -81,6 +79,14 @@ pub fn Lamp.steady_level_for(self, asked: Brightness, trims: Trims) -> Brightnes
 // Ends a boost that the setting has made needless, so that it can't come back with a later one.
 pub fn Lamp.follow(edit self, asked: Brightness) {
   if asked == 0 or asked >= @boost { @end_boost() }
+}
+
+// A lamp that a start has lit needs no letting down, so its boost ends with the start. That's done
+// with one firing left, which is the main loop's last sure chance to change the level of the
+// half-wave after it. It goes by the last reading, since a missing pulse may cost the next.
+pub fn Lamp.end_boost_with(edit self, start: Start, last_reading: Reading?) {
+  last = last_reading else return
+  if last.is_in_start and last.outcome is :lit and start.firings_left <= 1 { @end_boost() }
 }
 
 pub fn Lamp.end_boost(edit self) { @boost = 0 }
@@ -134,7 +140,6 @@ pub fn Lamp.learn(edit self, reading: Reading, trims: Trims) {
   }
 
   @note_presence(reading, limit)
-  @has_struck = reading.is_in_start and reading.outcome is :lit
 }
 
 fn Lamp.note_lit(edit self, level: Brightness) {

@@ -37,7 +37,3 @@ pub fn Start.note_firing(edit self) {
     self = Start { firings_left: @firings_left - 1, standing: :settled }
   }
 }
-
-// Whether no more than one firing is left. That's the main loop's last sure chance to change the
-// level of the first half-wave after the start.
-pub fn Start.is_ending_or_over(self) -> Bool { @firings_left <= 1 }
