@@ -10,7 +10,7 @@
 import ./burst { Burst, Grouper }
 import ./guess { Guess, Row }
 import ./neighbor { Neighbor }
-import ./pll { DetectorDelay }
+import ./pll { DetectorDelay, Error }
 import ./pulse { Pulse }
 
 // A crossing with a false pulse beside it looks like a glitch too. So when this many glitches have
@@ -49,30 +49,11 @@ pub fn Search.retry(self) -> Search {
 pub fn Search.hear(edit self, pulse: Pulse, delay: DetectorDelay) -> Guess? {
   burst = try @grouper.hear(pulse)
 
-  // Each branch works out at most one estimate, which keeps the interrupt short.
   if burst.shape is :glitch {
     @note_glitch(burst)
-    if @run == patience and @row.guess(burst, delay) is some(guess) {
-      @run = 0
-      return guess
-    }
+    if @is_out_of_patience() and @take_doubtful_cycle(burst, delay) is some(guess) { return guess }
   } else {
-    is_clean = @row.first is some(first) and first.at > @glitch_end
-    if not is_clean and @trial is some(guess) and guess.error_of(burst) is some(error) {
-      confirmed = guess.confirmed(error)
-      if confirmed?.has_passed() == true { return confirmed }
-      @trial = confirmed
-    } else if @row.first is not none and (is_clean or @run == patience or burst.shape is :crowd) {
-      if @row.guess(burst, delay) is some(guess) {
-        if not is_clean { @run = 0 }
-        return guess
-      }
-    } else if @trial is some(guess) {
-      if guess.is_due_by(burst) { @trial = none }
-    } else {
-      @trial = @row_without_glitches.guess(burst, delay)
-    }
-
+    if @weigh(burst, delay) is some(guess) { return guess }
     @row_without_glitches.add(burst)
   }
 
@@ -80,6 +61,56 @@ pub fn Search.hear(edit self, pulse: Pulse, delay: DetectorDelay) -> Guess? {
   // glitches keep time, every guess has to stand trial.
   if @neighbor.is_about(burst.first.at) { @row = Row.new() } else { @row.add(burst) }
   none
+}
+
+// Does one thing with a burst that may be a crossing, and returns any guess that's ready. The first
+// that applies is the only one that's tried, even if it gives no guess, since the interrupt has
+// time to work out just one estimate.
+fn Search.weigh(edit self, burst: Burst, delay: DetectorDelay) -> Guess? {
+  // A cycle with no glitch in it needs no trial, so it doesn't wait for one that's under way.
+  if @has_clean_row() { return @row.guess(burst, delay) }
+
+  // A trial is better evidence than a doubtful cycle, so it has the pulse that it expects.
+  if @trial is some(guess) and guess.error_of(burst) is some(error) {
+    return @advance_trial(guess, error)
+  }
+
+  // A doubtful cycle comes next. Its trials may never pass, so it can't wait for one to end.
+  if @row.first is not none and (@is_out_of_patience() or burst.shape is :crowd) {
+    return @take_doubtful_cycle(burst, delay)
+  }
+
+  // A trial ends if its crossing has come with no lone pulse, and only then may another begin.
+  if @trial is some(guess) {
+    if guess.is_due_by(burst) { @trial = none }
+  } else {
+    @trial = @row_without_glitches.guess(burst, delay)
+  }
+
+  none
+}
+
+// Whether the row has two pulses, and both came after the last glitch.
+fn Search.has_clean_row(self) -> Bool { @row.first is some(first) and first.at > @glitch_end }
+
+fn Search.is_out_of_patience(self) -> Bool { @run == patience }
+
+// Counts a crossing toward the trial, and returns the guess if it has now passed.
+fn Search.advance_trial(edit self, guess: Guess, error: Error) -> Guess? {
+  require not guess.has_passed()
+
+  confirmed = guess.confirmed(error)
+  if confirmed?.has_passed() == true { return confirmed }
+  @trial = confirmed
+  none
+}
+
+// Guesses from a cycle that may begin or end with half of a glitch. The run of glitches is then
+// counted afresh, so that a wrong guess isn't made over and over.
+fn Search.take_doubtful_cycle(edit self, burst: Burst, delay: DetectorDelay) -> Guess? {
+  guess = try @row.guess(burst, delay)
+  @run = 0
+  guess
 }
 
 fn Search.note_glitch(edit self, glitch: Burst) {
