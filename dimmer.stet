@@ -82,8 +82,10 @@ pub type Dimmer {
   fade: Fade,
   output: Output,
 }
+  // A firing is only planned or sampled while the rhythm is locked.
   claim @stage is :close_window or @tracker.rhythm() is :locked
 
+  // No start is longer than the setup says.
   claim @start.firings_left <= @output.slider.trims().start_length
 
   // A firing is planned for the instant that its level calls for.
@@ -320,7 +322,8 @@ pub fn Dimmer.set_floor(edit self, floor: Floor) {
 // a start isn't counted.
 pub fn Dimmer.is_lamp_missing(self) -> Bool { @output.lamp.is_missing() }
 
-// Changes the brightness from the next half-wave on, and ends any fade. Off takes effect at once.
+// Changes the brightness from the next half-wave to be planned, and ends any fade. Off takes effect
+// at once.
 pub fn Dimmer.set_brightness(edit self, brightness: Brightness) {
   claim @brightness() == brightness and @fade.from == brightness and @fade.to == brightness
 
@@ -354,21 +357,40 @@ pub fn Dimmer.fade_to(edit self, target: Brightness, duration_ms: u32) uses Boar
 // Does the work that's kept out of the interrupts. Call it at least once in each half-wave, or
 // fades get coarser and learning slower. The switch fires on time whether it's called or not.
 pub fn Dimmer.poll(edit self) uses Board {
+  // A fade is brought up to the present.
   claim last Board.now() returned now and @brightness() == @fade.at(now)
-  claim @floor() >= old @floor() or (@floor() == 0 and @is_lamp_missing())
 
-  // The lamp is boosted, and learned, by the setup that's in force.
-  claim before Lamp.learn(_, _, trims) { trims == (old self).trims() }
-  claim @trims().is_learning or @floor() <= old @floor()
+  // The lamp learns from the reading that's ready, by the setup that's in force. A reading counts
+  // once, so one dropout can't pass for two.
+  claim before Lamp.learn(_, reading, trims) {
+    old @feedback.ready == reading and trims == (old self).trims()
+  }
 
-  // A lamp that's being screwed in teaches nothing about its floor. The last lamp's is forgotten,
-  // and one that's been given since is kept.
-  claim if old @is_lamp_missing() { @floor() == old @floor() }
-  claim if @is_lamp_missing() and not old @is_lamp_missing() { @floor() == 0 }
+  claim @feedback.ready is none and Lamp.learn.calls.size <= 1
 
-  // It's only back once it has been lit for 100 half-waves in a row.
-  claim if old @is_lamp_missing() and not @is_lamp_missing() {
-    (old self).lit_run() == 99 and old @feedback.ready?.outcome == :lit
+  // The floor only rises for a dropout, with learning on. It only falls as the lamp goes missing,
+  // and is then forgotten.
+  claim if @floor() > old @floor() {
+    old @feedback.ready?.outcome == :dropped and @trims().is_learning
+  }
+
+  claim if @is_lamp_missing() and not old @is_lamp_missing() {
+    @floor() == 0
+  } else {
+    @floor() >= old @floor()
+  }
+
+  // A boost only rises for a half-wave that was dark.
+  claim if @boost() > (old self).boost() {
+    old @feedback.ready is some(seen) and seen.outcome != :lit
+  }
+
+  // A lamp that's being screwed in teaches nothing, so any floor that's been given is kept. It's
+  // only back once it has been lit for 100 half-waves in a row.
+  claim if old @is_lamp_missing() {
+    @floor() == old @floor()
+      and (@is_lamp_missing()
+        or ((old self).lit_run() == 99 and old @feedback.ready?.outcome == :lit))
   }
 
   claim if old @feedback.ready is some(seen) and seen.outcome != :lit {
@@ -382,14 +404,6 @@ pub fn Dimmer.poll(edit self) uses Board {
     @floor() >= old @floor()
       and (old @is_lamp_missing() or not @is_lamp_missing())
       and if seen.outcome is :lit and old @start.firings_left <= 1 { @boost() == 0 }
-  }
-
-  // A reading counts once, so one dropout can't pass for two.
-  claim @feedback.ready is none and Lamp.learn.calls.size <= 1
-  claim before Lamp.learn(_, reading, _) { old @feedback.ready == reading }
-  claim if old @feedback.ready?.outcome != :dropped { @floor() <= old @floor() }
-  claim if @boost() > (old self).boost() {
-    old @feedback.ready is some(seen) and seen.outcome != :lit
   }
 
   // Without the rhythm, the mains may be what failed, so nothing is held against the lamp.
@@ -433,6 +447,7 @@ pub fn Dimmer.on_pulse(edit self, edge: Edge) uses Board {
     }
   }
 
+  // The mains only counts as heard from at the time of a pulse.
   claim every Board.now() returned now {
     @tracker.heard_at() == (old @tracker).heard_at() or @tracker.heard_at() == now
   }
@@ -455,87 +470,82 @@ pub fn Dimmer.on_pulse(edit self, edge: Edge) uses Board {
 
 // Call this when the alarm goes off. A call that comes too soon does no harm.
 pub fn Dimmer.on_alarm(edit self) uses Board {
-  claim before Board.fire() { old @rhythm() is :locked and old @brightness() > 0 }
-
-  // Whatever the tracker believes, the switch never fires 60 ms after the last pulse.
+  // The switch only fires with the rhythm locked and the light on. Whatever the tracker believes,
+  // it never fires 60 ms after the last pulse.
   claim before Board.fire() {
-    last Board.now() returned now and (old @tracker).heard_at() is some(at) and now < at + 60_000
+    old @rhythm() is :locked
+      and old @brightness() > 0
+      and last Board.now() returned now
+      and (old @tracker).heard_at() is some(at)
+      and now < at + 60_000
   }
 
-  // Each half-wave that begins with the light on and the rhythm locked has its firing planned, and
-  // an alarm set for it.
+  // It fires at most once in a half-wave, since each firing goes in the gate's list, which has a
+  // crossing between any two.
+  claim if Board.fire never called {
+    identical(@gate, old @gate)
+  } else {
+    last Board.now() returned now
+      and (old @tracker).half_wave() is some(wave)
+      and @gate.firings == old @gate.firings + [Firing { at: now, next_crossing: wave.end }]
+  }
+
+  // Each half-wave that begins with the light on and the rhythm locked has a firing planned at its
+  // level. With a setup, none is planned above the top.
   claim if @half_wave() != (old self).half_wave() and @rhythm() is :locked and @brightness() > 0 {
     @stage is :fire(plan) and plan.level == @driven_level()
   }
 
-  // With a setup, no firing is planned above its top.
   claim if @stage is :fire(plan) and @stage != old @stage and @setup() is some(given) {
     plan.level <= given.top
   }
 
+  // The switch never fires before the plan's time, and until then nothing changes. It does fire
+  // then, unless it's been switched off or isn't clear of the crossings.
+  claim before Board.fire() {
+    old @stage is :fire(plan) and last Board.now() returned now and now >= plan.due_at
+  }
+
+  claim every Board.now() returned now {
+    if old @stage is :fire(plan) {
+      if now < plan.due_at {
+        identical(self, old self)
+      } else if @brightness() > 0 and (old self).is_clear_at(now) {
+        Board.fire.calls.size == 1
+      }
+    }
+  }
+
+  // Each stage asks for its alarm, or the dimmer would stop.
+  claim match @stage {
+    :fire(plan) => last Board.set_alarm(at) returned _ and at == plan.due_at
+    :sample(fired) => last Board.set_alarm(at) returned _ and at == fired.at + 200
+    :close_window => if @tracker.expected_at() is some(expected) {
+      last Board.set_alarm(at) returned _ and at == expected + 401
+    }
+  }
+
   // Finding the rhythm begins a start. Each firing that's planned in a start is at its level or
   // above, and only those firings use it up.
-  claim if old @rhythm() is not :locked and @rhythm() is :locked {
+  claim if old @rhythm() is :locked {
+    used = if (old @start).counts_firing() { Board.fire.calls.size } else { 0 }
+    @start.firings_left == old @start.firings_left - used
+  } else if @rhythm() is :locked {
     @start.firings_left == @trims().start_length
   }
 
   claim if @stage is :fire(plan) and @stage != old @stage {
     @start.counts_firing() == @is_starting()
+      and @start.covers_half_wave() == @is_starting()
       and if @is_starting() { plan.level >= @trims().start_level }
   }
 
-  // A reading says whether its firing was planned in a start.
-  claim if @stage is :fire(_) and @stage != old @stage {
-    @start.covers_half_wave() == @is_starting()
-  }
-
+  // Whether a half-wave was planned in a start is kept until its reading, which says so.
   claim if old @stage is not :close_window {
     @start.covers_half_wave() == (old @start).covers_half_wave()
-  }
-
-  claim if Board.has_current.calls.size == 1 {
-    @feedback.pending?.is_in_start == @start.covers_half_wave()
-  }
-
-  claim if old @rhythm() is :locked {
-    used = if (old @start).counts_firing() { Board.fire.calls.size } else { 0 }
-    @start.firings_left == old @start.firings_left - used
-  }
-
-  claim if @stage is :fire(plan) { last Board.set_alarm(at) returned _ and at == plan.due_at }
-
-  // The other alarms are asked for too, or the next half-wave would never begin.
-  claim if @stage is :sample(fired) { last Board.set_alarm(at) returned _ and at == fired.at + 200 }
-  claim if @stage is :close_window and @tracker.expected_at() is some(expected) {
-    last Board.set_alarm(at) returned _ and at == expected + 401
-  }
-
-  // Until its time comes, the plan is kept and the switch doesn't fire.
-  claim every Board.now() returned now {
-    if old @stage is :fire(plan) and now < plan.due_at { identical(self, old self) }
-  }
-
-  claim before Board.fire() {
-    old @stage is :fire(plan) and last Board.now() returned now and now >= plan.due_at
-  }
-
-  // It does fire then, unless it's been switched off or isn't clear of the crossings.
-  claim every Board.now() returned now {
-    if old @stage is :fire(plan)
-        and now >= plan.due_at
-        and @brightness() > 0
-        and (old self).is_clear_at(now) {
-      Board.fire.calls.size == 1
-    }
-  }
-
-  // Every firing is in the gate's list, which has a crossing between any two.
-  claim Board.fire.calls.size <= 1
-  claim if Board.fire never called { identical(@gate, old @gate) }
-  claim every Board.now() returned now {
-    Board.fire.calls.size == 0
-      or ((old @tracker).half_wave() is some(wave)
-        and @gate.firings == old @gate.firings + [Firing { at: now, next_crossing: wave.end }])
+      and if Board.has_current.calls.size == 1 {
+        @feedback.pending?.is_in_start == @start.covers_half_wave()
+      }
   }
 
   // The current is read once it has settled, and never long after.
@@ -558,8 +568,9 @@ pub fn Dimmer.on_alarm(edit self) uses Board {
       and @half_wave() != (old self).half_wave())
 
   // However slow the board is, there's little to wait for.
-  claim Board.now.calls.size == 1 and Board.set_alarm.calls.size <= 1
-  claim Board.fire.calls.size + Board.has_current.calls.size <= 1
+  claim Board.now.calls.size == 1
+    and Board.set_alarm.calls.size <= 1
+    and Board.fire.calls.size + Board.has_current.calls.size <= 1
 
   now = Board.now()
   match @stage {
@@ -653,6 +664,7 @@ spec fn Dimmer.is_clear_at(self, now: Int) -> Bool {
 
 // These are for the proofs in proved.stet.
 internal spec fn Dimmer.boost(self) -> Brightness { @output.lamp.boost }
+internal spec fn Dimmer.latest_fade(self) -> Fade { @fade }
 internal spec fn Dimmer.half_wave(self) -> pll.HalfWave? { @tracker.half_wave() }
 
 // The level that the next firing will be planned for.

@@ -65,19 +65,15 @@ pub fn a_fade_needs_no_poll_first(
   proved require identical(polled, unpolled)
   claim result
 
+  poll_at(edit polled, now)
   var board = Registers { time: now }
   with Board = edit board {
-    polled.poll()
     polled.fade_to(target, duration_ms)
     unpolled.fade_to(target, duration_ms)
   }
 
-  board.time = later
-  with Board = edit board {
-    polled.poll()
-    unpolled.poll()
-  }
-
+  poll_at(edit polled, later)
+  poll_at(edit unpolled, later)
   polled.brightness() == unpolled.brightness()
 }
 
@@ -105,12 +101,8 @@ pub fn asking_twice_is_asking_once(
   board.time = again
   with Board = edit board { twice.fade_to(target, duration_ms) }
 
-  board.time = later
-  with Board = edit board {
-    once.poll()
-    twice.poll()
-  }
-
+  poll_at(edit once, later)
+  poll_at(edit twice, later)
   once.brightness() == twice.brightness()
 }
 
@@ -222,6 +214,15 @@ pub fn the_top_caps_the_power(edit dimmer: Dimmer, edit board: Registers, latenc
   }
 
   ring(edit dimmer, edit board, latency)
+}
+
+// Polls at this time. Its claims spare the proofs about fades all that a poll does for the lamp.
+fn poll_at(edit dimmer: Dimmer, time: Micros) {
+  claim identical(dimmer.latest_fade(), (old dimmer).latest_fade())
+  claim dimmer.brightness() == dimmer.latest_fade().at(time)
+
+  var board = Registers { time }
+  with Board = edit board { dimmer.poll() }
 }
 
 // Rings the alarm that the dimmer has asked for, `latency` late.
