@@ -36,6 +36,7 @@ None.
 - An inferred crossing counts as clear, but also as the first of the four silent ones. Straight after a clear or crowded crossing it doesn't move the estimate. Otherwise its error is taken as at least 100 us toward the split spike, so steady chatter can make the firing wander by a few tens of microseconds.
 - Two opposite pulses within 600 us, with no other within 900 us, are a glitch. Locking needs one whole cycle with no false pulses but spikes and glitches. If it had a glitch, or three glitches have come at an even pace in the last second, the next six crossings have to be heard too, with nothing but spikes beside them, and `rhythm()` is `searching` until then. They count toward the 31.
 - The rhythm is also lost if more than about a third of the crossings are silent or crowded. A crowded one straight after a silent one counts three times. Dense noise with no mains takes about a fifth of a second to lose it, and sometimes over half a second.
+- Of README.md's 200,000 short cuts in stray pulses, at most 35 may flash and 10 fire twice. In flips, the limits are 33 and 5.
 - It follows a drift of 1 Hz a second. A much faster one loses the rhythm, which is then found again.
 - After the rhythm comes back, the light returns to its setting by itself. A fade runs on in the meantime.
 - A firing whose alarm is late still happens, unless it's within 500 us of the next crossing.

@@ -1,9 +1,9 @@
 #!/bin/sh
-# Checks that short power cuts in dense noise stay as harmless as README.md says.
+# Checks that short power cuts in dense noise flash and fire twice just as often as README.md says.
 set -e
 out=$(mktemp -d)
 trap 'rm -r "$out"' EXIT
-stet build bench/noisy_cuts.stet -o "$out/noisy_cuts"
+stet build tests/noisy_cuts.stet -o "$out/noisy_cuts"
 
 status=0
 "$out/noisy_cuts" strays &

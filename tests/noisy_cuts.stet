@@ -1,13 +1,16 @@
-// Counts how often a short power cut in dense noise mistimes the lowest setting. Noise can't always
-// be told from crossings, so this is a limit, and README.md gives the counts.
+// Counts how often a short power cut in dense noise mistimes the lowest setting, and fails unless
+// the counts are README.md's. Noise can't always be told from crossings, so they aren't 0.
+//
+// It's a program that test/noisy_cuts.sh builds, since so many cuts need optimized code.
 import ../simulator { Bench, World }
 
 const runs = 200_000
 
-// The limits are half of the flashes, and one less than the double firings, that it once had.
-table Noise | lone: F64 | paired: F64 | max_flashed: Int | max_doubled: Int {
-  strays    | 20.0      | 0.0         | 35               | 10
-  flips     | 0.0       | 20.0        | 33               | 5
+// The seeds are fixed, so only a change to the dimmer or the simulator moves these counts. Then put
+// the new ones here and in README.md, so long as they're within the limits in NOTES.md.
+table Noise | lone: F64 | paired: F64 | flashed: Int | doubled: Int {
+  strays    | 20.0      | 0.0         | 19           | 3
+  flips     | 0.0       | 20.0        | 24           | 1
 }
 
 fn main() -> u8 {
@@ -34,5 +37,7 @@ fn main() -> u8 {
   }
 
   Console.print("{noise.name}: of {runs} cuts, {flashed} flashed and {doubled} fired twice")
-  if flashed <= noise.max_flashed and doubled <= noise.max_doubled { 0 } else { 1 }
+  if flashed == noise.flashed and doubled == noise.doubled { return 0 }
+  Log.line("README.md gives {noise.flashed} and {noise.doubled}")
+  1
 }
