@@ -1,9 +1,14 @@
 # dimmer
-A driver for a flicker-free, leading-edge wall dimmer. It locks onto the noisy zero crossings of 45 to 65 Hz mains with an integer phase-locked loop, learns how lopsided the detector's delay is, fires the switch at the right instant, and learns the lowest level that the lamp can hold. An installer can fit it to a lamp with trims and a start, and firmware can turn the light down by a share while it's hot. The driver uses no heap and no floating point. A simulator comes with it, so you need no hardware to start.
+This package is the driver for a flicker-free, leading-edge wall dimmer on 45 to 65 Hz mains. Such a dimmer *fires* its switch partway through each half-wave, and the earlier it fires, the brighter the lamp is. The driver locks onto the rhythm of the zero crossings from a detector's noisy pulses, fires at the right instant, and learns the lowest level that the lamp can hold, which is its *floor*. It uses no heap and no floating point. A simulator comes with it, so you need no hardware to start.
 
-Add it with `stet add DIR home/dimmer`. For a tour, build the demo with `stet build demo/main.stet -o tmp/demo`, and run `tmp/demo`.
-
-## On the simulator
+## Try it
+With this package in a folder named dimmer, make a program beside it.
+```sh
+stet new lights tool empty
+cd lights
+stet add ../dimmer home/dimmer
+```
+Put this in src/main.stet, and run it with `stet run src/main.stet`. It dims an LED lamp as far as it will go, on noisy mains.
 ```stet
 import home/dimmer/simulator { Bench, Lamp, World }
 
@@ -17,9 +22,10 @@ fn main() {
   Console.print("floor {bench.dimmer.floor()}, steady: {is_steady}")
 }
 ```
+It prints `floor 12161, steady: true`. For a longer tour, run `stet run demo/main.stet` in this package's folder.
 
-## On a board
-Provide the `Board` port, and make three calls. A Dimmer drives one lamp. The detector's output has to be high for one half-wave and low for the next, `has_current` has to show a lit lamp within 200 us of a firing, and alarms have to be under 200 us late, or the lamp may never be learned.
+## Run it on a board
+Provide the `Board` port, and call `on_pulse`, `on_alarm` and `poll`. This program fades a lamp up, and prints `locked at 40000, after 70 firings`.
 ```stet
 import home/dimmer { Board, Dimmer, Edge, Micros }
 
@@ -55,30 +61,53 @@ fn main() {
   Console.print("{light.rhythm().name} at {light.brightness()}, after {board.firings} firings")
 }
 ```
-Calls on one Dimmer mustn't overlap, so give both interrupts one priority, and mask them around the other calls.
+A Dimmer drives one lamp, and it needs these things from the board.
+- Calls on one Dimmer mustn't overlap, so give both interrupts one priority, and mask them around the other calls.
+- Call `poll` at least once in each half-wave. It moves fades on, and learns from the lamp.
+- The detector's output has to be high for one half-wave and low for the next. Give `Dimmer.new` its mean delay, which may be up to 500 us either side of the crossing. Each direction may be up to 600 us from that mean, and the dimmer learns by how much.
+- `has_current` has to show a lit lamp within 200 us of a firing, and alarms have to be under 200 us late. Otherwise a lamp may go on blinking, and never be learned.
 
+## What's proved, and what's only tested
+A *setting* is where the user's slider is, and a *level* is what the lamp is given. Both run from 0 (off) to 65535. A lamp that's found dark is *boosted* to a higher level until it lights, and is then let down slowly. An installer's *setup* can give a lamp a *start*, which is a few brighter half-waves at switch-on, and firmware can cut the level to a *share* while the dimmer is hot.
+
+These are proved for any pulses, any alarms and any readings of the timer. Crossings and half-waves here are the dimmer's estimate of them, and a firing that's already planned keeps its time unless the light is switched off.
+- **The switch fires at most once in a half-wave.** Between any two firings lies a crossing, at least 500 us from both.
+- **It never fires while the rhythm is lost,** nor 60 ms or more after the last pulse, nor while the light is off. After `set_brightness(0)`, only `set_brightness` or `fade_to` can switch it on.
+- **It fires when its level says.** Each half-wave that begins locked and on gets an alarm at its level's time. The switch never fires before that, and does fire when the alarm comes, unless it's been switched off or isn't 500 us clear of the crossings.
+- **A pulse outside the window changes nothing.** Once there's an estimate, the *window* is the 400 us on either side of the expected pulse.
+- **The lock is steady.** From 45 to 65 Hz, it's never lost at a crossing that's judged to have just the expected pulse. Once locked, a pulse moves the estimated crossing by at most an eighth of its measured error, and the half-wave's length by a 64th, to within 2 us.
+- **A brighter setting never fires later,** between two dimmers with the same estimate, setup and share, whose alarms are equally late. The exception is while a lamp's needs hold the dimmer one up (see "Limits with lamps").
+- **A lamp that's on is given the highest of its setting's level, its floor, any boost and any start,** but never more than a setup's top. A share cuts only the first of those, and with learning off the floor is left out. No floor is over half brightness, and nor is a boost, unless the start level is.
+- **A fade stays between its ends,** never turns back, and has arrived at the first `poll` after its time is up. Repeating its target and duration while it's under way changes nothing.
+- **A setup or a share is accepted exactly when it's in range,** and gives the levels that are described below. Giving a share never takes the level to 0 or from 0, and giving a lower one never raises it.
+- **A start has as many firings as the setup says,** each at the start level or above, unless the light is switched off, the rhythm is lost or the setup changes. Being dark during a start never makes a lamp count as missing.
+- **The floor only rises by itself when the lamp is seen to go out,** with learning on, and only falls by itself as the lamp goes missing. Nothing is learned without the rhythm, or from a lamp that counts as missing, and it takes 100 lit readings in a row to bring one back.
+- **Neither interrupt hangs, allocates or panics,** and nor does any call that changes a Dimmer, given a Board that doesn't. A pulse makes at most two calls of the Board, and an alarm at most three.
+
+The rest is only tested, mostly on the simulator, and also against plain models of the loop, the table of firing times, the fades and the rules for the level. **Nothing has been tried on real hardware.** These are the main things that rest on tests.
+- The dimmer tells a crossing's pulse from false ones, and measures how late it came. It locks, stays locked and keeps its estimate near the true crossings, through jitter, spikes, glitches, missing pulses and a drift of 1 Hz a second. Two dimmers on one mains keep the same estimate, and noise alone doesn't make or keep a lock. "Limits with the mains" says where those stop.
+- Each firing time gives the right brightness, and a fade's pace is even.
+- The dimmer notices a lamp that's dark, missing or back, boosts it and lets it down, and finds the right floor for it. A start lights the lamp.
+- On x86-64, neither interrupt has a loop or a division, or a path of over 250 instructions apart from the Board's own, even during a fade. test/short_interrupts.py checks that on the machine code.
+
+To check it all, run `stet prove --thorough` and `stet test --thorough --scripts`. To time it, build and run bench/main.stet.
+
+## The other calls
 | Call | What it does |
 |-|-|
-| `set_brightness(b)` | Sets the brightness, from 0 (off) to 65535, in steps that look even. |
-| `fade_to(b, ms)` | Fades there from the present brightness. Asking again for the fade that's under way, with the same `b` and `ms`, leaves it on its course. |
-| `poll()` | Moves a fade on, and learns from the lamp. Call it at least once in a half-wave. |
-| `rhythm()` | Is `searching`, `settling` or `locked`. Locking takes 31 clean crossings. |
-| `floor()`, `set_floor(f)` | Save and restore the lowest level that the lamp holds. For a new lamp, set 0. Check a saved one's range first (see below). |
-| `is_lamp_missing()` | Says that no current flows, even at the boost's limit. That's half brightness, unless a setup has a higher start level or a lower top. A start's half-waves don't count. |
-| `set_setup(s)`, `setup()`, `remove_setup()` | Give, read back and remove an installer's setup (see below). |
-| `set_share(p)`, `share()` | Cut the level to `p` percent, from 10 to 100, and read that back (see below). |
-| `brightness()`, `level()` | The setting, and the level that it now gives after any cut, leaving out any start or boost. |
+| `set_brightness(b)` | Changes the setting, in steps that look even, and ends any fade. |
+| `fade_to(b, ms)` | Fades from the present setting. Asking again with the same `b` and `ms` leaves a fade on its course. |
+| `brightness()`, `level()` | Return the setting, and the level that it now gives, leaving out any start or boost. |
+| `rhythm()` | Returns `searching`, `settling` or `locked`. Locking takes 31 clean crossings. |
+| `floor()`, `set_floor(f)` | Save and restore the floor. After changing a lamp with the light off, set 0. |
+| `is_lamp_missing()` | Says that no current has flowed for about a second, even with a full boost. The floor is then forgotten. |
+| `set_setup(s)`, `setup()`, `remove_setup()` | Give, read back and remove a setup. |
+| `set_share(p)`, `share()` | Give and read back a share. |
 
-Take care over these.
-- **A lost alarm stops the dimmer.** Each alarm asks for the next, so after one that never comes, nothing fires again, and `rhythm()` can still say `locked`. Neither switching off and on nor a cut in the mains restarts it. A call of `on_alarm` that comes too soon does no harm, so a watchdog may make one.
-- **A saved floor has to be checked against its range,** which is 0 to 32768. `set_floor` panics on any other number, such as the 65535 of blank storage. Write `set_floor(Floor.of(saved) else 0)`.
-- **A current sensor that errs walks the floor up.** A lit lamp that reads as dark looks like a dropout, and the floor doesn't fall again by itself. With one wrong reading in 10,000, a filament's floor can reach half brightness in a day. Filter the sensor, or turn learning off.
-- **A slow fade lags if it's sent again and again with the time that's left.** Each such request starts afresh from the whole step that the fade has reached. A fade from 0 to 10000 over 30 minutes, sent ten times a second, is still off after 10 minutes, though it ends on time. Send it once, or repeat the first duration.
+Switching off takes effect at once. Any other change of setting, floor, setup or share counts from the next half-wave to be planned, which happens 400 us after a crossing's pulse is due. So if your detector's pulse comes over 400 us before its crossing, a change can be a half-wave later than you'd expect.
 
-A half-wave takes one pulse and three alarms. On x86-64, neither handler has a loop or a division, and no path through one is over 250 instructions, apart from the Board's own. Fades are worked out in `poll`, so that holds during a fade too. test/short_interrupts.py checks it on the machine code, and prints each handler's longest path. For times on your own machine, build and run bench/main.stet, which has given 20 to 60 ns for all of a half-wave's calls.
-
-## Setting up a lamp
-A *setting* is where the slider is, and a *level* is what the lamp is given. Both run from 0 to 65535, and with no setup they're the same, apart from the floor and the share. A setup spreads settings 1 to 65535 evenly over the levels that suit the lamp. Fades and `brightness()` stay in settings.
+### Setting up a lamp
+With no setup, each setting is its own level, apart from the floor and the share. A setup spreads settings 1 to 65535 evenly from the slider's *bottom* to `top`. The bottom is `low`, or the floor if that's higher and learning is on.
 
 | In a `Setup` | Range | Default | What it is |
 |-|-|-|-|
@@ -88,12 +117,14 @@ A *setting* is where the slider is, and a *level* is what the lamp is given. Bot
 | `start_length` | 0 to 250 | 0 | How many half-waves a start lasts. There's one at each switch-on, and after a power cut. |
 | `is_learning` | | true | Whether the floor is learned and kept to. |
 
-1. **Open the whole range.** Fit the lamp, and call `set_share(100)`, `set_floor(0)` and `set_setup(Setup { is_learning: false })`. Each setting is now its own level, and nothing is learned as you try the lamp. Always set up a lamp at a share of 100, since a lower one cuts the levels that you're trying. If the dimmer is hot, let it cool first.
+A setup that's out of range fails with `InvalidSetup`, and changes nothing. Nor does giving the same one again, so a radio may repeat it.
+
+1. **Open the whole range.** Let the dimmer cool, and call `set_share(100)`, `set_floor(0)` and `set_setup(Setup { is_learning: false })`.
 2. **Find the top.** Slide up until the lamp gets no brighter, or takes as much power as you'll allow. Take `level()` for `top`.
-3. **Find the low.** Slide down slowly until the lamp first blinks. Take `level()` for `low`, and add about 1000 to spare.
-4. **Find the start.** Switch off, and on again at higher and higher settings, until the lamp lights with no delay. Take `level()` for `start_level`, and add about 1000, but stay within the top. A lamp that needs more than the top never lights. Try 10 for `start_length`, and more if the lamp goes out as the start ends. A lamp that's slow to strike should be lit for the start's last three half-waves, or it can take seconds to come down.
-5. **Give the setup, and try it.** Switch off, and on at setting 1. The lamp should light at once, drop to its lowest glow and stay lit. Leave learning on, so that a lamp that ages is held up and the slider begins from its new floor at the next switch-on. Turn it off if a loose contact keeps raising the floor.
-6. **Save it.** The dimmer stores nothing. At power-up, call `set_setup` and `set_floor` before you switch on, since a new setup ends a start.
+3. **Find the low.** Slide down slowly until the lamp first blinks. Take `level()` for `low`, and add about 1000.
+4. **Find the start.** Switch off, and on again at higher and higher settings, until the lamp lights with no delay. Take `level()` for `start_level`, and add about 1000, but stay within the top. A lamp that needs more than the top never lights. Try 10 for `start_length`, and more if the lamp isn't lit for the last three of those half-waves or goes out as they end.
+5. **Give the setup, and switch on at setting 1.** The lamp should light at once, drop to its lowest glow and stay lit. Leave learning on, for when the lamp ages, unless a loose contact keeps raising the floor.
+6. **Save it,** since the dimmer stores nothing. At power-up, call `set_setup` and `set_floor` before you switch on, because a new setup ends a start.
 
 ```stet
 import home/dimmer { Setup }
@@ -110,10 +141,9 @@ fn main() {
   Console.print("level {bench.dimmer.level()}, lit throughout: {is_steady}")
 }
 ```
-A setup that's out of range fails with `InvalidSetup`, and changes nothing. Nor does giving the same one again, so a radio may repeat it.
 
-## Turning it down while it's hot
-Call `set_share` with a whole percentage from 10 to 100, and with 100 once the dimmer has cooled. The level that the setting asks for is multiplied by the share, and rounded down. So it's a share of the level, and not of the watts. `level()` has the cut at once, and firings from the next half-wave to be planned. The user's slider and any fade carry on as they were.
+### Turning it down while it's hot
+Call `set_share` with a whole percentage from 10 to 100, and with 100 once the dimmer has cooled. Any other fails with `InvalidShare`, and changes nothing. The setting's level is multiplied by the share and rounded down, but not below a setup's `low`, or 1 with no setup. The slider and any fade carry on as they were.
 ```stet
 import home/dimmer/simulator { Bench, World }
 
@@ -128,106 +158,57 @@ fn main() {
   }
 }
 ```
-- A share that's out of range fails with `InvalidShare`, and changes nothing.
-- A new dimmer has 100, and only `set_share` changes that. A share lasts through switching off, a power cut that the board outlives, and a change of setup.
-- The cut stops at a setup's low level, or at 1 with no setup. It never takes a lamp below its floor.
-- Starts and boosts aren't cut, so a lamp that they can start still lights, and an empty socket is still noticed. Giving a share isn't a switch-on, and doesn't end a start.
 
-So a share isn't a limit on power (see below). If the dimmer stays too hot, switch it off.
+## Warnings
+- **A lost alarm stops the dimmer,** since each alarm asks for the next. `rhythm()` can still say `locked`, and neither switching off and on nor a power cut restarts it. A call of `on_alarm` that comes too soon does no harm, so a watchdog may make one.
+- **Check a saved floor's range.** `set_floor` panics on a number outside 0 to 32768, such as the 65535 of blank storage. Write `set_floor(Floor.of(saved) else 0)`.
+- **A current sensor that errs walks the floor up.** With one wrong reading in 10,000, a filament's floor can reach half brightness in a day. A loose contact, or a bulb that's being tightened, can raise it too. Filter the sensor, call `set_floor(0)`, or turn learning off.
+- **A slow fade lags if it's sent again and again with the time that's left.** A fade from 0 to 10000 over 30 minutes, sent ten times a second, is still off after 10 minutes, though it ends on time. Send it once, or repeat the first duration.
+- **A share isn't a limit on power.** It's a share of the level and not of the watts, and a floor, a start, a boost or a setup's `low` can hold the level above it. If the dimmer stays too hot, switch it off.
+- **A simulated lamp that replaces a lit one never has to start.** It only has to hold, so even one that no setting could light stays lit. To test its start, leave the socket empty for a half-wave first.
 
-## What's proved
-These hold for any pulses, any alarms and any readings of the timer. They share four limits.
-- **The estimate.** Crossings and half-waves are the dimmer's estimate of them. That it's near the true ones is only tested, and isn't so after a jump in phase, a lock onto a glitch, or noise that keeps the lock through a power cut. Telling a crossing's pulse from spikes, and measuring how early or late it came, are only tested too.
-- **The lamp.** The rules are about the switch and the level, and not about whether the lamp is lit. Noticing that a lamp is dark, has dropped out or is missing, and that it does count as back in the end, is only tested.
-- **The table.** A higher level never has a later firing time, in half-waves of one length. That each time gives the right brightness is only tested.
-- **A firing that's already planned.** It keeps its time, unless the light is switched off. A half-wave is planned 400 us after its first crossing's pulse is due, and a new level, setup or share counts from the next one to be planned. With a pulse that comes over 400 us before its crossing, that can be a half-wave later than you'd expect.
+## Limits with lamps
+**A lamp's needs can put a dimmer setting ahead of a brighter one.** That happens only while the dimmer one's floor, start or boost is above the brighter one's level, or its slider has a higher bottom. These examples are of two LED lamps that are alike.
+- A boost is gone a few seconds after the lamp lights. If the two are switched on at 1 and at 15000, the first lights later and is let down later, so it's ahead for 50 half-waves, by up to 71 us. A lamp that's being let down can also get dimmer during a fade up.
+- A floor lasts. A lamp at 1 learns one just over 12000, while one at 11500 never goes out, learns nothing and fires a little later.
 
-"Where the rules stop", below, has the cases that a user could notice.
+**A share can put a lamp out.** It's then boosted and learned as at a low setting, so it blinks a few times, and keeps a floor that can be above the level from before the cut. If learning is off, or it needs over half brightness to hold, it can blink for as long as the cut lasts, and take more power than it did before. Keep the setup's `low` above what the lamp holds.
 
-### Timing
-- **At most one firing in a half-wave.** Between any two firings lies a crossing, at least 500 us from both. So it holds of true half-waves while the estimate is within 500 us of them.
-- **No firing without the rhythm.** The switch fires only while the rhythm is locked, and never 60 ms or more after the last pulse. That noise and glitches alone can't make or keep a lock is only tested, and has limits.
-- **A pulse outside the window does nothing.** Once there's an estimate, a pulse more than 400 us from its expected time changes nothing at all.
-- **A clear crossing keeps the rhythm.** From 45 to 65 Hz, the rhythm is never lost at a crossing that's judged clear, which means that it had just the expected pulse.
-- **Jitter is damped.** Once locked, a pulse moves the crossing by an eighth of its measured error, and the half-wave's length by a 64th, to within 2 us, however many pulses have gone missing. A crossing that's only inferred (see below) does the same, or moves nothing. How much of a long run of jitter reaches the light is only tested.
-- **It fires when its level says.** While there's an estimate, an alarm is always asked for. Each half-wave that begins locked and on gets one at its level's firing time. The switch never fires before that. It does fire when the alarm comes, unless it's been switched off or isn't 500 us clear of the crossings.
-- **Brighter is never later,** unless a floor, a start, a boost or the slider's bottom holds the dimmer setting up. Take two dimmers with the same share, setup and estimate, whose alarms are equally late. If both fire, the one that's set brighter fires no later, even during fades. That two dimmers on one mains keep the same estimate is only tested.
+**A lamp that needs over half brightness to start needs a start level.** Without one, it stays dark at a low setting or share, is reported missing and loses its floor. Even if it was a cut that put it out, it lights again only once the level is high enough to start it.
 
-### Settings and fades
-- **Off stays off.** The switch never fires while the brightness is 0. After `set_brightness(0)`, only `set_brightness` or `fade_to` can change that.
-- **On keeps to the floor.** The lamp is given the highest of the slider's level after any cut, the floor, any boost and any start, up to a setup's top. With learning off, the floor is left out. With no setup, the slider's level is the setting, and neither a floor nor a boost is over half brightness.
-- **A fade stays between its ends,** never turns back, and has arrived at the first `poll` after its time is up. A new one starts from where the last has got to, whether or not `poll` has been called. Its even pace is only tested.
-- **Repeating a fade never changes the light.** A request with the same target and duration as the fade that's under way changes nothing at all. Any other starts afresh.
+## Limits with the mains
+A *spike* is a flip of the detector's output that comes back within 200 us, and a *glitch* is a longer one that comes back within 600 us. A *stray* is a lone false pulse. When the estimate is wrong, firings are mistimed, and a setup's top can't cap them.
 
-### A setup
-- **A setup is accepted exactly when it's in range.** One that's refused, or is already in force, changes nothing at all. A new one, or a removal, ends any start or boost, and leaves the setting, a fade and the floor alone. Nothing else changes the setup.
-- **The top caps the power.** In a half-wave that's planned with a setup, the switch never fires before the top level's time, whatever the setting, floor, start or boost.
-- **The slider works all the way.** Setting s above 0 asks for the level bottom + (s - 1) x (top - bottom) / 65534, rounded down. The bottom is `low`, or the floor if that's higher and learning is on, but never over the top. It's worked out only at a switch-on, and when a new setup or a floor is given.
-- **A start is as long as it says.** One begins at each switch-on, and when the rhythm is found. Each firing that's planned in it is at the start level or above, and only those firings use it up. After the last, the lamp is given `level()`, or any boost.
+**A jump in phase can flash the lamp, or put several firings in a true half-wave.** The dimmer fires on its estimate through four silent crossings, so that a missed pulse doesn't blink the lamp, and a jump of over 400 us looks the same.
+- If the crossings come 1.3 ms early, the lowest setting flashes at full power for five half-waves.
+- A half-wave that's stretched gets a firing for each one that it stands in for, up to five. At 50 Hz and full brightness, it gets two once it's over 12 ms long.
+- One of the next four can get two, if the light is brightened just then or the frequency has dropped. That can go on for longer if noise keeps the lock, or a new frequency drifts through the window.
 
-### A share
-- **A share is accepted exactly when it's from 10 to 100.** One that's refused, or is already in force, changes nothing at all. A new one leaves the setting, a fade, a start, the floor and the slider's bottom alone. A new dimmer has 100, and nothing else changes the share.
-- **A share cuts the level by just what it says.** `level()` is the slider's level x share / 100, rounded down. The cut stops at the setup's low level, or at 1 with no setup, and a floor still holds the level up. Starts and boosts aren't cut.
-- **A share never takes the level to 0 or from 0, and a lower one never raises it.** That compares the level just before and just after `set_share`. The cut can still put a lamp out, which may then stay dark or be boosted above its old level.
-
-### Learning the lamp
-- **`set_floor` replaces the floor,** with a higher or a lower one. It ends any boost, but a missing lamp keeps its boost unless the slider's level is now as high. Otherwise the floor rises only for a dropout with learning on, and falls only as the lamp goes missing.
-- **While the lamp counts as missing, it teaches nothing.** The floor stays at 0, or at what `set_floor` has given since, and no dropout is remembered. It's only back after 100 lit readings in a row, and no call but `poll` changes that count. That covers a lamp that's screwed into a socket that has been empty for about a second and a half with the light on, after any start. It doesn't cover one that's only being tightened.
-- **Nothing is learned without the rhythm.** A `poll` then leaves the floor alone, ends any boost and forgets a single dropout.
-- **A boost has limits.** It never passes the top, or the higher of half brightness and the start level. The rule for learning begins it no lower than the start level, and lets it down by at most 128 for each reading of the current. That `poll` then gives the lamp that boost, until a start or a setting ends it, is only tested.
-- **A start waits for its lamp.** No reading from a start makes the lamp missing, counts toward that or lowers the floor. A `poll` that takes a lit one, with at most one of the start's firings left, ends any boost. That this is in time for the first half-wave after the start is only tested.
-- **The current is only read 200 to 400 us after a firing,** and only if that firing was at most 200 us late. A reading is learned from at most once, and only if the crossings at both ends of its half-wave were clear or inferred.
-
-### The work in a call
-- Neither interrupt, nor any call that changes a Dimmer, hangs, allocates or panics, given a Board that doesn't.
-- A pulse makes at most two calls of the Board, and an alarm at most three. The limit of 250 instructions is only tested, and only on x86-64.
-
-## Where the rules stop
-**A jump in phase can put several firings in a true half-wave.** The dimmer fires on its estimate through four silent crossings, so that a missed pulse doesn't blink the lamp, and a jump of over 400 us looks the same.
-- A half-wave that's stretched gets a firing for each one that it stands in for, up to five. At 50 Hz and full brightness, it gets two once it's over 12 ms long, and at the lowest setting, 18.8 ms.
-- One of the next four half-waves can get two, if the light is brightened just then or the frequency has dropped.
-- After those, the rule holds again, unless something keeps the lock for longer. Noise that passes for crossings can, and so can a new frequency whose crossings drift through the window.
-- Those firings are mistimed too. If the crossings come 1.3 ms early, the lowest setting flashes at full power for five half-waves. A setup's top can't cap a mistimed firing, here or after a lock onto a flip or a glitch.
-
-**A short power cut in dense noise can, rarely, flash the lowest setting or fire twice in a half-wave.** Noise that passes for crossings can keep the lock and steer the estimate away, so that firings are mistimed once the mains is back, until the rhythm is lost. test/noisy_cuts.sh counts that at setting 1 on 60 Hz, for a cut of 22 half-waves in noise that goes on for 30 more. A flash is a firing before 4000 us, where it belongs at 7333.
+**A short power cut in dense noise can, rarely, do the same,** since noise can keep the lock and steer the estimate away. test/noisy_cuts.sh counts that at setting 1 on 60 Hz, for a cut of 22 half-waves in noise that goes on for 30 more. A flash is a firing before 4000 us, where it belongs at 7333.
 
 | Noise in each half-wave | Cuts | With a flash | With two firings in a half-wave |
 |-|-:|-:|-:|
-| 20 stray pulses | 200,000 | 19 | 3 |
+| 20 strays | 200,000 | 19 | 3 |
 | 20 flips of 300 us | 200,000 | 24 | 1 |
 
-**A floor, a start or a boost can put a dimmer setting ahead of a brighter one.** Each raises a lamp above its setting to keep it lit. The brighter setting fires later only while one of those is higher for the dimmer one than the brighter one's own level, or while the dimmer one's slider has a higher bottom. So the rule always holds for lamps that have the same floor and bottom, and no start or boost. With no setup, it always holds once the brighter one's level is half brightness or more.
-- A boost comes only from a half-wave in which the lamp was dark. It's gone after at most 256 readings in a row of a lit lamp, or 512 with a start level over half brightness, and 100 more if the lamp was missing. Take two lamps that need 0.3 of a half-wave to start and 0.22 to hold, each with a floor of 12046, on 50 Hz. If they're switched on at 1 and at 15000, the first lights later and is let down later. So the brighter one fires later in 50 half-waves, by up to 71 us. While a boost is let down, one dimmer's firing can also get later during a fade up.
-- A floor lasts. With such lamps and no saved floor, a dimmer at 1 learns one just over 12000. Another at 11500 never drops out, learns nothing, and goes on firing a little later.
+**A spike right beside the crossing can be taken for it.** A neighboring dimmer that switches just there can shift the firing by a little over twice its spike's width. One spike of up to 100 us costs no half-waves. A wider one that keeps coming within about 450 us of the crossing's pulse can blink the light or keep it off.
 
-**A lamp's needs come before a share.** A floor or a boost can hold the level at up to half brightness, and a start level or a low level at whatever the setup says.
-- A lamp that can't hold the level after the cut goes out, and is boosted and learned as at a low setting. So it can blink a few times, and the floor is kept when the share goes back up. That floor can be above the level from before the cut: a lamp that needs 0.22 of a half-wave holds 11500, but a share of 90 puts it out, and it ends up at a floor of about 12000.
-- No floor can stop the blinking if learning is off, or if the lamp needs over half brightness to hold. Such a lamp can blink for as long as the cut lasts, and its boosts can take more power than it took before the cut. Keep the setup's low level above what the lamp holds.
-- With no higher start level, a boost stops at half brightness, whatever the setting was before the cut. So a lamp that needs more to start can stay dark under a cut, be reported missing and lose its floor. When the share goes back up, it lights only if the setting is high enough to start it, even if it was lit before the cut. Give such a lamp a setup with a start level.
+**Some chatter can't be told from having no mains.** A run of spikes at the crossing costs no half-waves if they're up to 100 us wide and 200 us apart, it's over within 500 us, and it's the same at every crossing or every second one. Three even spikes on one side of the crossing are fine too.
+- Chatter can blink the light or keep it off if it lasts longer, reaches over 200 us both before and after the expected pulse, or comes before it in one direction and after it in the other.
+- The firing can be off by the chatter's length, and for a moment by half as much again. With over 1 ms of it, the lowest setting can give full power.
 
-**A spike right beside the crossing can be taken for it.** Of three pulses within 200 us of each other, the closer two count as the spike. So a neighboring dimmer that switches just there can shift the firing by twice its spike's width, or a little more. One spike of up to 100 us costs no half-waves, wherever it is, even in a drift of 1 Hz a second. A wider one that keeps coming within about 450 us of the crossing's pulse can blink the light or keep it off.
+**A glitch has to be clear of the crossings.** With one in any or every half-wave, at least 1 ms from each crossing's pulse, the dimmer locks within half a second. Jitter can make that a little later, if the detector is at its very limit.
+- A flip that's over 600 us wide, or a glitch within 900 us of a crossing's pulse, can keep the dimmer from locking if it comes in every half-wave or in a fixed pattern. A lock that's already made doesn't mind it outside the window.
+- If every half-wave has a flip of 900 us or more, with one end within 600 us of a crossing's pulse, the dimmer locks onto its far end. The lowest setting can then give full power for as long as the lock lasts.
+- If strays go on until the power comes back, the dimmer can lock onto the glitch. With one stray in a half-wave, that happened after about one power cut in 25,000.
 
-**Some chatter can't be told from having no mains.** Only the pulses within 400 us of the expected one are heard. If an end of that window splits a spike, what's left looks like spikes with no crossing. The dimmer then *infers* the crossing, if the window's other end shows that the detector's output has changed since the last half-wave. So chatter costs no half-waves if its spikes are up to 100 us wide and 200 us apart, it's over within 500 us, and it's the same at every crossing or every second one. That's only tested. These can blink the light or keep it off:
-- Chatter that comes within 200 us of both ends of the window, or that lasts over 500 us. Three even spikes on one side of the crossing are still fine.
-- Chatter that differs with the direction, so that the window splits a spike at its beginning and at its end by turns. That's just what steady spikes do with no mains.
-- Any pulse of the chatter can be taken for the crossing, so the firing can be off by the chatter's length, and for a moment by half as much again. With over 1 ms of chatter, the lowest setting can give full power.
+**A steady stray can keep the light off after a power cut.** A board gets one if a neighbor's spike is so short that its two edges make one interrupt. With one in every half-wave, or every second one, a lock lasts but is never found again.
 
-Nothing is inferred from two windows of spikes alone. But half of a spike can still pass for a crossing, so steady spikes can put off the dark in a power cut, usually by a few half-waves. A run of them that's over 400 us long can, rarely, keep the lock for good, in a cut or if a jump in phase puts it where the crossing was.
+**Steady noise can keep the switch firing with no mains.**
+- Steady spikes can put off the dark in a power cut, usually by a few half-waves. A run of them that's over 400 us long can, rarely, keep the lock for good, in a cut or if a jump in phase puts it where the crossing was.
+- A glitch in every half-wave can keep the lock through a cut, if it comes just where the crossings' pulses did.
+- Glitches alone never make a lock. But with one stray in a half-wave as well, a steady glitch made one in about one search in 10,000, and a steady flip of over 600 us makes one in a minute or two.
 
-**A glitch has to be short, and clear of the crossings.** It's a flip of the detector's output for up to 600 us. With one in any or every half-wave, at least 1 ms from each crossing's pulse, the dimmer locks onto the true crossings within half a second. That's only tested.
-- A flip that's over 600 us wide, or that's wider than a spike and within 900 us of a crossing's pulse, can spoil its half-wave for the search. Locking needs two half-waves in a row that aren't spoiled, so such a flip can keep the light off if it comes in every half-wave, or in a fixed pattern. A lock that's already made doesn't mind it, unless it comes within 400 us of the crossing's pulse.
-- But if a flip is 900 us wide or more, and one end is within 600 us of a crossing's pulse, those two pulses are just like a glitch. With one in every half-wave, the dimmer locks onto the flip's far end, and fires that much early or late. The lowest setting can then give full power, for as long as the lock lasts, since a late firing lands at the beginning of the next half-wave.
-- If stray pulses go on until the power comes back, a guess that they've made can settle on the glitch. With one stray in a half-wave, that happened after about one power cut in 25,000.
-- With a detector at its very limit of 600 us from the mean, jitter can make a lock a little late, with or without glitches.
+**A fast supply can pass for mains.** One outside about 43 to 67 Hz leaves the light off. But if its pulses go missing, 150 Hz is locked onto as 50 Hz, and the lock lasts. That takes an hour or two with 2% missing, and about a minute with 10%. A lock also outlasts a switch to an exact odd multiple of its frequency, in phase.
 
-**A steady lone false pulse can keep the light off after a power cut.** A board gets one if a neighbor's spike is so short that its two edges make one interrupt. A lock that's already made doesn't mind it outside the window. But a search needs a whole cycle without one, so with one in every half-wave, or every second one, the rhythm isn't found again.
-
-**A steady glitch can pass for mains that isn't there.** Once there's an estimate, a glitch's first and second pulses can be taken by turns for the crossings of a lopsided detector, and the switch goes on firing. Glitches alone never make that estimate. But with a glitch every half-wave and no mains:
-- A lock can outlast the power cut, if the glitch's pulses come just where the crossings' were.
-- Stray pulses can hide the glitch in the first few half-waves of a search, before it's seen to keep time. With one stray in a half-wave, that made a lock in about one search in 10,000.
-- A flip of over 600 us isn't known for a glitch. With one stray in a half-wave, it makes a lock in a minute or two.
-
-**Missing pulses can make a fast supply look like mains.** If two in three go missing for a whole cycle, a supply of 150 Hz is locked onto as 50 Hz.
-
-## What's only tested
-That it does lock and stay locked, how near the right instant it fires, how short the interrupts are, that the floor it finds is the right one for the lamp, and that a start lights it. The tests run it against the simulator, with jitter, spikes, chatter, glitches, missing pulses, a neighboring dimmer, drift, jumps in phase, power cuts, late alarms, fades, slow currents and lamps that drop out. They also compare the loop, the table and the fades with plain versions in floating point, and the rules for a setup and a share with a plain model. It hasn't been tried on real hardware. NOTES.md has the finer rules.
+NOTES.md has the finer rules.
