@@ -30,7 +30,8 @@ pub fn Feedback.end_half_wave(edit self, heard_crossing: Bool) {
 }
 
 pub fn Feedback.take_reading(edit self) -> Reading? {
-  reading = try @ready.take()
+  reading = try @ready
+  @ready = none
   @last_taken = reading
   reading
 }

@@ -85,6 +85,7 @@ pub fn Lamp.follow(edit self, asked: Brightness) {
 // with one firing left, which is the main loop's last sure chance to change the level of the
 // half-wave after it. It goes by the last reading, since a missing pulse may cost the next.
 pub fn Lamp.end_boost_with(edit self, start: Start, last_reading: Reading?) {
+  if @boost == 0 { return }  // Most polls stop here.
   last = last_reading else return
   if last.is_in_start and last.outcome is :lit and start.firings_left <= 1 { @end_boost() }
 }
